@@ -1,0 +1,49 @@
+// The ground that the tub walks on. Distances are in meters, from where its first foot stands.
+
+pub const curb_height = 0.07
+const curb_width = 0.1
+
+// Past the finish line the pavement runs on a little, and then a slipway drops into the harbor.
+pub const quay_length = 0.6
+const slipway_slope = 0.7
+const tide_depth = 0.75
+
+pub data Stretch { from: F64, to: F64 }
+
+pub fn Stretch.has(self, x: F64) -> Bool { @from <= x < @to }
+
+pub fn Stretch.middle(self) -> F64 { (@from + @to) / 2.0 }
+
+pub type Hazard = curb | drain
+
+// A crossing is a side road, which lies a curb's height below the pavement.
+pub data Street {
+  slope: F64,
+  length: F64,
+  crossings: List<Stretch> = [],
+  drains: List<Stretch> = [],
+}
+
+// The curbstones on both sides of each crossing.
+pub fn Street.curbs(self) -> List<Stretch> {
+  @crossings.flat_map(road => [curb_at(road.from), curb_at(road.to)])
+}
+
+fn curb_at(x: F64) -> Stretch {
+  Stretch { from: x - curb_width / 2.0, to: x + curb_width / 2.0 }
+}
+
+// What a foot would catch on if it landed here.
+pub fn Street.hazard_at(self, x: F64) -> Hazard? {
+  if @drains.any(drain => drain.has(x)) { return :drain }
+  if @curbs().any(curb => curb.has(x)) { return :curb }
+  none
+}
+
+pub fn Street.height_at(self, x: F64) -> F64 {
+  dip = if @crossings.any(road => road.has(x)) { curb_height } else { 0.0 }
+  slipway = max(x - @length - quay_length, 0.0) * slipway_slope
+  -@slope * x - dip - slipway
+}
+
+pub fn Street.sea_level(self) -> F64 { @height_at(@length) - tide_depth }
