@@ -1,0 +1,55 @@
+// The record of when and where each boot touched the street, and the steps that it adds up to.
+
+pub type Foot = left | right
+
+// Milliseconds since the tub was let go.
+pub type Time = Int where 0 <= it <= 3_600_000
+
+// `lifted` is none for a boot that was still down when the walk ended.
+pub data Contact { foot: Foot, x: F64, landed: Time, lifted: Time? = none }
+
+pub fn Contact.is_down_at(self, time: Time) -> Bool {
+  @landed <= time and time <= (@lifted else time)
+}
+
+// A landing is a step only if the one before it was by the other foot. The first contact is the
+// foot that the tub starts on, so it isn't one.
+pub fn is_step(contacts: [Contact], at: Size) -> Bool {
+  require at < contacts.size
+
+  at > 0 and contacts[at].foot != contacts[at - 1].foot
+}
+
+pub fn count_steps(contacts: [Contact]) -> Int {
+  claim result == range_list(0, contacts.size)
+    .count(at => at > 0 and contacts[at].foot != contacts[at - 1].foot)
+
+  // However much one foot hops, it can't run up the count without the other.
+  claim result <= 2 * contacts.count(contact => contact.foot == :left)
+  claim result <= 2 * contacts.count(contact => contact.foot == :right)
+
+  var steps = 0
+  for at in 0..contacts.size {
+    // A contact takes part in two steps at most, and the latest has only had its first.
+    invariant every foot: Foot {
+      steps + (if at > 0 and contacts[at - 1].foot == foot { 1 } else { 0 })
+        <= 2 * contacts[..at].count(contact => contact.foot == foot)
+    }
+
+    if is_step(contacts, at) { steps += 1 }
+  }
+
+  steps
+}
+
+// Whether the tub had no boot on the ground just before this landing.
+pub fn follows_flight(contacts: [Contact], at: Size) -> Bool {
+  require at < contacts.size
+  claim result
+    == (at > 0 and every earlier in contacts[..at] {
+      earlier.lifted is some(lifted) and lifted < contacts[at].landed
+    })
+
+  landed = contacts[at].landed
+  at > 0 and contacts[..at].all(earlier => (earlier.lifted else landed) < landed)
+}

@@ -1,0 +1,109 @@
+// The gait is named from the recorded contacts. Nothing here can see the dials or the tub.
+import ./contacts { Contact, follows_flight, is_step }
+
+pub table Gait | title: Str | meaning: Str {
+  stroll       | "Stroll"   | "Even steps, with a boot always on the ground."
+  limp         | "Limp"     | "Slow step, quick step, slow step, quick step."
+  gallop       | "Gallop"   | "Both boots leave the ground between landings."
+  stagger      | "Stagger"  | "No pattern that anyone has a name for."
+}
+
+// A gait is read from this many landings in a row, which is two by each foot.
+pub const window = 4
+
+// The milliseconds between this landing and the one before.
+fn pace(contacts: [Contact], at: Size) -> Int {
+  require 0 < at < contacts.size
+
+  (contacts[at].landed - contacts[at - 1].landed).abs()
+}
+
+// The gait of the four landings that end at this one, or none if there haven't been four.
+pub fn gait_at(contacts: [Contact], at: Size) -> Gait? {
+  require at < contacts.size
+  claim (result is none) == (at < window)
+  claim if at >= window { result == some(described(contacts, at)) }
+
+  // A tub that hops on one foot is never said to walk, and one that stays down never gallops.
+  claim if result is some(gait) and gait != :stagger {
+    every i in at - 3..=at { contacts[i].foot != contacts[i - 1].foot }
+  }
+
+  claim if result == some(:gallop) {
+    any i in at - 3..=at { follows_flight(contacts, i) }
+  }
+
+  // Steps that all take as long are never a limp.
+  claim if result == some(:limp) { pace(contacts, at) != pace(contacts, at - 1) }
+
+  if at < window { return none }
+  recent = [at - 3, at - 2, at - 1, at]
+  if not recent.all(i => is_step(contacts, i)) { return :stagger }
+
+  flights = recent.count(i => follows_flight(contacts, i))
+  if flights >= 2 { return :gallop }
+  if flights == 1 { return :stagger }
+
+  (a, b) = (pace(contacts, at - 3), pace(contacts, at - 2))
+  (c, d) = (pace(contacts, at - 1), pace(contacts, at))
+  if is_much_slower(min(a, c), max(b, d)) or is_much_slower(min(b, d), max(a, c)) { return :limp }
+  if max(max(a, b), max(c, d)) * 2 <= min(min(a, b), min(c, d)) * 3 { :stroll } else { :stagger }
+}
+
+fn is_much_slower(pace: Int, other: Int) -> Bool { pace * 100 > other * 115 }
+
+// The names as a watcher would define them, to hold `gait_at` to.
+spec fn described(contacts: [Contact], at: Int) -> Gait {
+  require window <= at < contacts.size
+
+  alternates = every i in at - 3..=at { contacts[i].foot != contacts[i - 1].foot }
+  flies_twice = any i in at - 3..=at {
+    any j in at - 3..i { follows_flight(contacts, i) and follows_flight(contacts, j) }
+  }
+
+  stays_down = every i in at - 3..=at { not follows_flight(contacts, i) }
+
+  // Each step by one foot takes over 15% longer than each by the other.
+  favors_a_foot = any slow in at - 1..=at {
+    every i in at - 3..=at {
+      every j in at - 3..=at {
+        if contacts[i].foot == contacts[slow].foot and contacts[j].foot != contacts[slow].foot {
+          100 * pace(contacts, i) > 115 * pace(contacts, j)
+        }
+      }
+    }
+  }
+
+  // No step takes more than half as long again as another.
+  is_even = every i in at - 3..=at {
+    every j in at - 3..=at { 2 * pace(contacts, i) <= 3 * pace(contacts, j) }
+  }
+
+  if alternates and flies_twice {
+    :gallop
+  } else if alternates and stays_down and favors_a_foot {
+    :limp
+  } else if alternates and stays_down and is_even {
+    :stroll
+  } else {
+    :stagger
+  }
+}
+
+// The gait at each landing that has one.
+pub fn gaits(contacts: [Contact]) -> List<Gait> {
+  List.filled_by(contacts.size, at => gait_at(contacts, at)).filter_map(gait => gait)
+}
+
+// A whole walk is named for the gait that it kept at more than half of its landings.
+pub fn prevailing(named: [Gait]) -> Gait? {
+  claim (result is none) == named.is_empty()
+  claim every gait: Gait {
+    if gait != :stagger {
+      (result == some(gait)) == (2 * named.count(it => it == gait) > named.size)
+    }
+  }
+
+  if named.is_empty() { return none }
+  Gait.all.first_where(gait => 2 * named.count(it => it == gait) > named.size) else :stagger
+}
