@@ -1,6 +1,7 @@
 // The tub never gains energy beyond its first shove and the height it has lost.
 //
 // The rest of the program can only propose where the tub goes next. This file decides.
+import ./contacts { Foot }
 import ./leg { Leg }
 import ./setup { Setup }
 import ./vector { Vector }
@@ -10,6 +11,13 @@ pub const gravity = 9.81
 
 // The tub is one mass at its hip, which starts a leg's length above the street.
 pub data Body { hip: Vector, velocity: Vector, left: Leg, right: Leg }
+
+pub fn Body.leg(self, foot: Foot) -> edit Leg {
+  match foot {
+    :left => @left
+    :right => @right
+  }
+}
 
 const start = Vector { y: leg.full_length }
 

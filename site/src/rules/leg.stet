@@ -78,10 +78,11 @@ pub fn Leg.later(self, hip: Vector, elapsed: F64, swing_seconds: F64, is_due: Bo
   }
 }
 
+// A trailing boot can come down again, which is a hop, but not while it's still leaving the ground.
 pub fn Leg.can_land(self) -> Bool {
   match self {
     :reaching(_) => true
-    :trailing(_, _, seconds) => seconds > 0.0
+    :trailing(_, _, seconds) => seconds >= tuck_seconds
     else => false
   }
 }

@@ -47,3 +47,8 @@ pub fn Street.height_at(self, x: F64) -> F64 {
 }
 
 pub fn Street.sea_level(self) -> F64 { @height_at(@length) - tide_depth }
+
+// How steeply the ground falls here, leaving aside the curbs.
+pub fn Street.slope_at(self, x: F64) -> F64 {
+  if x > @length + quay_length { @slope + slipway_slope } else { @slope }
+}

@@ -1,0 +1,77 @@
+// Newton's laws, a tick at a time. There's no motor here and no steering: the legs know the dials,
+// and learn about the street only by touching it.
+import ./contacts { Foot }
+import ./energy { Body, gravity, mass }
+import ./leg { Leg }
+import ./setup { Setup }
+import ./street { Street }
+import ./vector { Vector }
+
+pub const tick_ms = 2
+const tick = F64(tick_ms) / 1000.0
+
+// How high the hip is when the tub lies on the street, and when it floats.
+const lying_height = 0.06
+const floating_height = -0.2
+
+// A swing is driven by the bedspring, so it takes about half of one of its bounces.
+fn swing_seconds(setup: Setup) -> F64 { 2.9 * (mass / setup.newtons_per_meter()).sqrt() }
+
+// The body a tick later, while it's on its legs. The foot that landed last swings the other.
+pub fn walked(body: Body, setup: Setup, street: Street, last_landed: Foot) -> Body {
+  stiffness = setup.newtons_per_meter()
+  push = body.left.push(body.hip, body.velocity, stiffness)
+    + body.right.push(body.hip, body.velocity, stiffness)
+  velocity = body.velocity + (push / mass - Vector { y: gravity }) * tick
+  hip = body.hip + velocity * tick
+
+  var next = Body { ..body, hip, velocity }
+  for foot in Foot.all {
+    moved = body.leg(foot).later(hip, tick, swing_seconds(setup), foot != last_landed)
+    next.leg(foot) = landed(moved, hip, setup, street) else moved
+  }
+
+  next
+}
+
+// The leg as it's planted, if its boot has come down on the street.
+fn landed(leg: Leg, hip: Vector, setup: Setup, street: Street) -> Leg? {
+  if not leg.can_land() { return none }
+  boot = leg.boot(hip, setup.radians())
+  ground = Vector { x: boot.x, y: street.height_at(boot.x) }
+  if boot.y > ground.y { none } else { :planted(ground, (hip - ground).length()) }
+}
+
+// The body a tick later, once its legs have given way. It falls, and then skids or floats.
+pub fn tumbled(body: Body, street: Street, grip: F64) -> Body {
+  var velocity = body.velocity - Vector { y: gravity * tick }
+  var hip = body.hip + velocity * tick
+  if hip.y < resting_height(street, hip.x) {
+    velocity = if is_afloat(street, hip.x) {
+      Vector { x: velocity.x * (1.0 - 1.5 * tick) }
+    } else {
+      skidded(velocity, street.slope_at(hip.x), grip)
+    }
+
+    hip.x = body.hip.x + velocity.x * tick
+    hip.y = resting_height(street, hip.x)
+  }
+
+  Body { hip, velocity, left: :slack, right: :slack }
+}
+
+// The ground takes the speed that's aimed into it, and friction takes some of the rest.
+fn skidded(velocity: Vector, slope: F64, grip: F64) -> Vector {
+  downhill = Vector { x: 1.0, y: -slope } / (1.0 + slope * slope).sqrt()
+  speed = velocity.dot(downhill)
+  impact = (velocity - downhill * speed).length()
+  downhill * max(speed.abs() - grip * impact, 0.0).copysign(speed)
+}
+
+pub fn is_afloat(street: Street, x: F64) -> Bool {
+  street.height_at(x) + lying_height < street.sea_level() + floating_height
+}
+
+fn resting_height(street: Street, x: F64) -> F64 {
+  max(street.height_at(x) + lying_height, street.sea_level() + floating_height)
+}

@@ -1,0 +1,121 @@
+// One whole walk. Nobody can touch the tub once it's let go, so the walk is worked out at once, and
+// the page plays it back.
+import ./contacts { Contact, Foot, Time }
+import ./energy { Body, Tub }
+import ./gait { Gait }
+import ./motion { tick_ms }
+import ./setup { Setup }
+import ./street { Hazard, Street }
+import ./vector { Vector }
+
+// With its hip this close to the street, the tub has fallen over.
+const lowest_hip = 0.5
+
+const longest_pause_ms = 3000
+const longest_walk_ms = 60_000
+const tumble_ms = 3000
+
+// Enamel grips the pavement, but not the wet quay.
+const dry_grip = 0.6
+const wet_grip = 0.03
+
+pub type Ending =
+  | arrived
+  | caught(hazard: Hazard, foot: Foot, x: F64)
+  | fell_forward
+  | fell_backward
+  | stood_still
+
+// The tub at every tick.
+type Film { setup: Setup, frames: List<Tub> }
+  claim @frames.size > 0
+  claim every frame in @frames { frame.setup == @setup }
+
+  // It never has more energy than it had a tick before, counting its height.
+  claim every i in 1..@frames.size {
+    @frames[i].body.surplus(@setup) <= @frames[i - 1].body.surplus(@setup)
+  }
+
+fn Film.latest(self) -> read Tub { @frames[@frames.size - 1] }
+
+fn Film.duration(self) -> Time { (@frames.size - 1) * tick_ms }
+
+// Adds a tick. If the tub can't pay for the move, it stops dead instead and this returns false.
+fn Film.add(edit self, next: Body) -> Bool {
+  var tub = @latest()
+  is_paid_for = tub.move_to(next)
+  if not is_paid_for { _ = tub.move_to(Body { ..tub.body, velocity: Vector {} }) }
+  @frames.push(tub)
+  is_paid_for
+}
+
+pub type Walk {
+  film: Film,
+  pub readonly contacts: List<Contact>,
+  pub readonly ending: Ending,
+  pub readonly ended: Time,
+}
+
+pub fn Walk.new(street: Street, setup: Setup) -> Walk {
+  var film = Film { setup, frames: [Tub(setup)] }
+  var record: List<Contact> = [Contact { foot: :left, x: 0.0, landed: 0 }]
+  var ending: Ending? = none
+  while ending is none { ending = walk_a_tick(edit film, edit record, street) }
+
+  ended = film.duration()
+  grip = if ending == some(:arrived) { wet_grip } else { dry_grip }
+  for _ in 0..tumble_ms / tick_ms {
+    _ = film.add(motion.tumbled(film.latest().body, street, grip))
+  }
+
+  Walk { film, contacts: record, ending: ending else panic("the loop sets it"), ended }
+}
+
+fn walk_a_tick(edit film: Film, edit record: List<Contact>, street: Street) -> Ending? {
+  before = copy film.latest().body
+  last = copy record[record.size - 1]
+  body = motion.walked(before, film.setup, street, last.foot)
+  if not film.add(body) { return :stood_still }
+
+  time = film.duration()
+  for foot in Foot.all {
+    match (before.leg(foot), body.leg(foot)) {
+      (:planted(_, _), :planted(_, _)) => continue
+      (:planted(_, _), _) => lift(edit record, foot, time)
+      (_, :planted(boot, _)) => {
+        if street.hazard_at(boot.x) is some(hazard) { return :caught(hazard, foot, boot.x) }
+        record.push(Contact { foot, x: boot.x, landed: time })
+      }
+      else => continue
+    }
+  }
+
+  if body.hip.x >= street.length { return :arrived }
+  if body.hip.y - street.height_at(body.hip.x) < lowest_hip {
+    return if body.velocity.x > 0.0 { :fell_forward } else { :fell_backward }
+  }
+
+  if time - last.landed > longest_pause_ms or time > longest_walk_ms { :stood_still } else { none }
+}
+
+fn lift(edit record: List<Contact>, foot: Foot, time: Time) {
+  at = record.find_last_where(contact => contact.foot == foot)
+    else panic("it lifted without landing")
+  record[at].lifted = time
+}
+
+pub fn Walk.setup(self) -> Setup { @film.setup }
+
+// The time until the tub has finished tumbling.
+pub fn Walk.duration(self) -> Time { @film.duration() }
+
+pub fn Walk.tub_at(self, time: Int) -> read Tub {
+  @film.frames[(time / tick_ms).clamp(0, @film.frames.size - 1)]
+}
+
+// The contacts that had begun by then.
+pub fn Walk.contacts_by(self, time: Int) -> [Contact] {
+  @contacts[..@contacts.partition_point(contact => contact.landed <= time)]
+}
+
+pub fn Walk.gait(self) -> Gait? { gait.prevailing(gait.gaits(@contacts)) }

@@ -1,0 +1,88 @@
+import ./street { Stretch }
+
+const plain = Street { slope: 0.2, length: 16.0 }
+const strolling = Setup { angle: 180, stiffness: 120, shove: 12 }
+
+fn on_plain(angle: Int, stiffness: Int, shove: Int) -> Walk {
+  Walk(plain, Setup { angle, stiffness, shove })
+}
+
+test "the dials alone make a stroll, a limp or a gallop" {
+  for (walk, name) in [
+    (on_plain(180, 120, 12), Gait.stroll),
+    (on_plain(230, 120, 12), Gait.limp),
+    (on_plain(130, 180, 12), Gait.gallop),
+  ] {
+    expect walk.ending == :arrived and walk.gait() == some(name)
+  }
+}
+
+test "short steps on soft springs fall forward, and long steps fall backward" {
+  expect on_plain(100, 60, 12).ending == :fell_forward
+  expect on_plain(270, 200, 4).ending == :fell_backward
+}
+
+test "with no hill to pay for it, no shove takes the tub far" (setup: Setup) {
+  walk = Walk(Street { slope: 0.0, length: 16.0 }, setup)
+  expect walk.ending != :arrived and contacts.count_steps(walk.contacts) < 12
+}
+
+test "the tub can't see a drain coming, and its walk ends with the boot that goes in" {
+  clear = Walk(plain, strolling)
+  fifth = clear.contacts[5]
+  drains: List<Stretch> = [Stretch { from: fifth.x - 0.1, to: fifth.x + 0.1 }]
+  walk = Walk(Street { ..plain, drains }, strolling)
+  expect walk.ending == :caught(:drain, :right, fifth.x) and walk.ended == fifth.landed
+  expect walk.contacts.map(contact => contact.x) == clear.contacts[..5].map(contact => contact.x)
+}
+
+test "a drain between two footprints changes nothing" {
+  clear = Walk(plain, strolling)
+  drains: List<Stretch> = [
+    Stretch { from: clear.contacts[5].x + 0.01, to: clear.contacts[6].x - 0.01 },
+  ]
+  expect Walk(Street { ..plain, drains }, strolling).contacts == clear.contacts
+}
+
+test "a boot on a curbstone trips the tub" {
+  x = Walk(plain, strolling).contacts[4].x
+  crossings: List<Stretch> = [Stretch { from: x + 0.02, to: x + 2.0 }]
+  expect Walk(Street { ..plain, crossings }, strolling).ending == :caught(:curb, :left, x)
+}
+
+test "a hard shove doesn't make the back boot chatter along the ground" {
+  expect on_plain(190, 130, 30).contacts[..3].map(contact => contact.foot) == [:left, :right, :left]
+}
+
+test "a tub that arrives ends up afloat" {
+  walk = Walk(plain, strolling)
+  expect motion.is_afloat(plain, walk.tub_at(walk.duration()).body.hip.x)
+}
+
+const rough = Street {
+  slope: 0.2,
+  length: 6.0,
+  crossings: [Stretch { from: 2.0, to: 4.0 }],
+  drains: [Stretch { from: 5.0, to: 5.2 }],
+}
+
+// The energy check mustn't be what makes the walk look right.
+test "while the tub walks, the laws of motion never ask for energy that it hasn't got" (
+  setup: Setup,
+) {
+  walk = Walk(rough, setup)
+  expect walk.tub_at(walk.ended).body.velocity != Vector {}
+}
+
+test "the record has a boot down just when the film does" (setup: Setup) {
+  walk = Walk(rough, setup)
+  for time in 0..Int(walk.ended) by tick_ms {
+    for foot in Foot.all {
+      is_recorded = walk.contacts_by(time).any(contact => {
+        contact.foot == foot and time < (contact.lifted else walk.ended)
+      })
+
+      expect is_recorded == (walk.tub_at(time).body.leg(foot) is :planted(_, _))
+    }
+  }
+}
