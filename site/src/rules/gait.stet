@@ -1,4 +1,5 @@
 // The gait is named from the recorded contacts. Nothing here can see the dials or the tub.
+import json { Json }
 import ./contacts { Contact, follows_flight, is_step }
 
 pub table Gait | title: Str | meaning: Str {
@@ -7,6 +8,8 @@ pub table Gait | title: Str | meaning: Str {
   gallop       | "Gallop"   | "Both boots leave the ground between landings."
   stagger      | "Stagger"  | "No pattern that anyone has a name for."
 }
+
+pub Gait is Json
 
 // A gait is read from this many landings in a row, which is two by each foot.
 pub const window = 4

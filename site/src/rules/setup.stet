@@ -9,6 +9,9 @@ pub type Shove = Int where 2 <= it <= 32
 pub data Setup { angle: Angle, stiffness: Stiffness, shove: Shove }
 pub Setup is Json
 
+// What the dials say on a first visit. It strolls.
+pub const opening = Setup { angle: 180, stiffness: 120, shove: 12 }
+
 pub table Dial | label: Str         | unit: Str | least: Int | most: Int | notch: Int {
   angle        | "Leg angle"        | "°"       | 100        | 270       | 5
   stiffness    | "Spring stiffness" | " kN/m"   | 60         | 220       | 5

@@ -1,0 +1,42 @@
+// The player's stamps. There's one for reaching the sea down each street in each gait.
+import json { Json }
+import ./gait { Gait }
+import ./setup { Setup }
+import ./streets { Place }
+import ./walk { Walk }
+
+pub const prized: List<Gait> = [:stroll, :limp, :gallop]
+pub const stamps_in_all = Place.all.size * prized.size
+
+// A stamp keeps the setup that won it, so that the walk can be watched again.
+pub data Stamp { place: Place, gait: Gait, setup: Setup }
+pub Stamp is Json
+
+pub type Album { pub readonly stamps: List<Stamp> = [] }
+  claim every stamp in @stamps { stamp.gait != :stagger }
+  // allow(slow-guard): there are only 18 stamps to win.
+  claim every later in 0..@stamps.size {
+    every earlier in 0..later {
+      @stamps[earlier].place != @stamps[later].place or @stamps[earlier].gait != @stamps[later].gait
+    }
+  }
+
+pub Album is Json
+
+pub fn Album.new() -> Album { Album {} }
+
+pub fn Album.find(self, place: Place, gait: Gait) -> Stamp? {
+  @stamps.first_where(stamp => stamp.place == place and stamp.gait == gait)
+}
+
+// Returns true if the walk won a stamp that the album didn't have.
+pub fn Album.award(edit self, place: Place, walk: Walk) -> Bool {
+  claim if result { walk.ending == :arrived } else { identical(self, old self) }
+  claim every stamp in old @stamps { @stamps.has(stamp) }
+
+  if walk.ending != :arrived { return false }
+  gait = walk.gait() else return false
+  if gait == :stagger or @find(place, gait) is not none { return false }
+  @stamps.push(Stamp { place, gait, setup: walk.setup() })
+  true
+}
