@@ -1,0 +1,18 @@
+import test_tabs { BrowserTab, css, open_tab }
+
+// A low frame rate keeps a whole walk quick to play.
+pub fn open_page(address: Str = "/") -> BrowserTab {
+  tab = open_tab(address)
+  tab.set_frame_rate(10)
+  tab
+}
+
+pub fn set_dials(tab: BrowserTab, angle: Int, stiffness: Int, shove: Int) {
+  tab.type("Leg angle", "{angle}")
+  tab.type("Spring stiffness", "{stiffness}")
+  tab.type("Shove", "{shove}")
+}
+
+pub fn dials(tab: BrowserTab) -> List<Text> { tab.texts(css(".dial .reading")) }
+
+pub fn score(tab: BrowserTab) -> List<Text> { tab.texts(css(".score dd")) }
