@@ -72,6 +72,6 @@ pub fn is_afloat(street: Street, x: F64) -> Bool {
   street.height_at(x) + lying_height < street.sea_level() + floating_height
 }
 
-fn resting_height(street: Street, x: F64) -> F64 {
+pub fn resting_height(street: Street, x: F64) -> F64 {
   max(street.height_at(x) + lying_height, street.sea_level() + floating_height)
 }

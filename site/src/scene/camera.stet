@@ -1,0 +1,43 @@
+// Which part of the street is in the picture.
+import ../rules/street { Street }
+import ../rules/vector { Vector }
+
+// The picture shows at least this many meters each way.
+const least_width = 4.8
+const least_height = 4.1
+
+// The point that's followed sits this far across the picture, and this far down it.
+const across = 0.36
+const down = 0.69
+
+// The width and height are the picture's, in pixels.
+pub data Camera { focus: Vector, width: F64, height: F64 }
+
+// It follows the slope and not the tub's height, so that each bounce shows.
+pub fn Camera.new(street: Street, x: F64, width: F64, height: F64) -> Camera {
+  along = x.clamp(0.0, street.length + 2.0)
+  Camera { focus: Vector { x: along, y: -street.slope * along }, width, height }
+}
+
+pub fn Camera.scale(self) -> F64 { min(@width / least_width, @height / least_height) }
+
+pub fn Camera.to_pixels(self, point: Vector) -> Vector {
+  offset = (point - @focus) * @scale()
+  Vector { x: @width * across + offset.x, y: @height * down - offset.y }
+}
+
+pub fn Camera.to_meters(self, pixel: Vector) -> Vector {
+  @focus + Vector { x: pixel.x - @width * across, y: @height * down - pixel.y } / @scale()
+}
+
+pub fn Camera.top_left(self) -> Vector { @to_meters(Vector {}) }
+
+pub fn Camera.bottom_right(self) -> Vector { @to_meters(Vector { x: @width, y: @height }) }
+
+// The numbers of the things in view, if there's one every `spacing` meters. There's one to spare on
+// each side.
+pub fn Camera.in_view(self, spacing: F64) -> List<Int> {
+  first = (@top_left().x / spacing).floor().to_int_clamped(-1000, 1000) - 1
+  last = (@bottom_right().x / spacing).ceil().to_int_clamped(-1000, 1000) + 1
+  List.filled_by(max(last - first, 0), i => first + i)
+}

@@ -1,0 +1,16 @@
+const hill = Street { slope: 0.2, length: 10.0 }
+
+test "the followed point stays put in the picture, and uphill is up and to the left" {
+  camera = Camera(hill, 5.0, 1000.0, 410.0)
+  expect (camera.to_pixels(Vector { x: 5.0, y: -1.0 }) - Vector { x: 360.0, y: 282.9 }).length()
+    < 1e-6
+  expect (camera.to_pixels(Vector { x: 4.0, y: 0.0 }) - Vector { x: 260.0, y: 182.9 }).length()
+    < 1e-6
+  expect camera.in_view(2.0) == [-1, 0, 1, 2, 3, 4, 5, 6]
+}
+
+test "a pixel leads back to its point" (x: i8, y: i8) {
+  camera = Camera(hill, 3.0, 390.0, 340.0)
+  point = Vector { x: F64(x), y: F64(y) }
+  expect (camera.to_meters(camera.to_pixels(point)) - point).length() < 1e-9
+}
