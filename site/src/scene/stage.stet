@@ -2,10 +2,10 @@
 import browser
 import ../game
 import ../rules/vector { Vector }
-import ./bathtub
 import ./camera { Camera }
 import ./ink { Pen }
-import ./pose
+import ./light
+import ./picture
 
 pub view Stage() {
   <canvas
@@ -44,15 +44,10 @@ fn aim(canvas: HTMLCanvasElement, pen: Pen, camera: Camera) {
 }
 
 fn draw(pen: Pen, camera: Camera, clock: F64) {
-  street = game.street
-  (from, to) = (camera.top_left(), camera.bottom_right())
-  ink.box(pen, from, to.x - from.x, to.y - from.y, "#cfeaf5")
-  ink.line(pen, [from.x, to.x].map(x => ink.at(x, -street.slope * x)), ink.outline, 0.02)
-  posed = if game.walk is some(walk) {
-    pose.during(street, walk, game.time)
+  scene = picture.Scene { camera, street: game.street, light: light.of(game.place), clock }
+  if game.walk is some(walk) {
+    picture.draw_walking(pen, scene, walk, game.time)
   } else {
-    pose.waiting(street, game.setup)
+    picture.draw_waiting(pen, scene, game.setup)
   }
-
-  bathtub.draw(pen, posed, clock)
 }

@@ -1,0 +1,40 @@
+import test_tabs { BrowserTab, css, wait }
+import ../helpers { open_page }
+
+with test_tabs
+
+// The picture is 4.1 m high. The point of the slope that's under the tub is 36% of the way across
+// it, and 69% of the way down.
+fn color_near_tub(tab: BrowserTab, ahead: F64, above: F64) -> (Int, Int, Int) {
+  box = tab.bounding_box(css("canvas"))
+  scale = box.height / 4.1
+  color =
+    tab.color_at(css("canvas"), box.width * 0.36 + ahead * scale, box.height * 0.69 - above * scale)
+  (color.r, color.g, color.b)
+}
+
+const blue = (47, 127, 214)
+const red = (232, 83, 60)
+
+test "the tub waits on its blue boot, with the red one out at the chosen angle" {
+  tab = open_page()
+  tab.type("Leg angle", "270")
+  wait(200ms)
+  expect color_near_tub(tab, 0.01, 0.1) == blue
+  expect color_near_tub(tab, 0.41, 0.2) == red
+  tab.type("Leg angle", "100")
+  wait(200ms)
+  expect color_near_tub(tab, 0.41, 0.2) != red
+}
+
+test "the footprints and the drain are drawn where they are" {
+  tab = open_page()
+  tab.click("Let go")
+  wait(3s)
+
+  // The tub is at about 4.9 m. It has trodden at 3.12 m and 3.91 m, and the drain is at 6.55 m.
+  x = tab.texts(css(".score dd"))[2].strip_suffix(" m")?.to_float() else 0.0
+  expect color_near_tub(tab, 3.19 - x, 0.2 * (x - 3.19) + 0.07) == blue
+  expect color_near_tub(tab, 3.98 - x, 0.2 * (x - 3.98) - 0.07) == red
+  expect color_near_tub(tab, 6.68 - x, 0.2 * (x - 6.68)) == (20, 24, 38)
+}
