@@ -52,3 +52,8 @@ pub fn Street.sea_level(self) -> F64 { @height_at(@length) - tide_depth }
 pub fn Street.slope_at(self, x: F64) -> F64 {
   if x > @length + quay_length { @slope + slipway_slope } else { @slope }
 }
+
+// Where the slipway goes under the water.
+pub fn Street.shore(self) -> F64 {
+  @length + quay_length + (tide_depth - @slope * quay_length) / (@slope + slipway_slope)
+}

@@ -12,6 +12,7 @@ test "the ground falls with the slope, dips at a crossing and drops at the slipw
   expect hill.height_at(10.5).is_near(-2.1, 1e-9)
   expect hill.height_at(11.6).is_near(-3.02, 1e-9)
   expect hill.sea_level().is_near(-2.75, 1e-9)
+  expect hill.shore().is_near(11.3, 1e-9)
 }
 
 test "a foot catches on either curbstone and in the drain, and nowhere else" {

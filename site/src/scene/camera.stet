@@ -15,7 +15,7 @@ pub data Camera { focus: Vector, width: F64, height: F64 }
 
 // It follows the slope and not the tub's height, so that each bounce shows.
 pub fn Camera.new(street: Street, x: F64, width: F64, height: F64) -> Camera {
-  along = x.clamp(0.0, street.length + 2.0)
+  along = x.clamp(0.0, street.length + 2.6)
   Camera { focus: Vector { x: along, y: -street.slope * along }, width, height }
 }
 

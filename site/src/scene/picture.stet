@@ -1,5 +1,6 @@
 // One frame, from the back to the front.
 import browser
+import ../rules/motion
 import ../rules/setup { Setup }
 import ../rules/street { Street }
 import ../rules/walk { Walk }
@@ -11,6 +12,7 @@ import ./pavement
 import ./pose
 import ./sky
 import ./town
+import ./water
 
 // `clock` is in seconds, and moves the things that have nothing to do with the walk.
 pub data Scene { camera: Camera, street: Street, light: Light, clock: F64 }
@@ -24,6 +26,7 @@ pub fn draw_walking(pen: Pen, scene: Scene, walk: Walk, time: Int) {
   draw_street(pen, scene)
   for contact in walk.contacts_by(time) { pavement.draw_footprint(pen, scene.street, contact) }
   draw_tub(pen, scene, pose.during(scene.street, walk, time))
+  water.draw_splashes(pen, scene.street, walk, time)
 }
 
 fn draw_street(pen: Pen, scene: Scene) {
@@ -51,5 +54,13 @@ fn draw_tub(pen: Pen, scene: Scene, posed: pose.Pose) {
     })
   }
 
-  bathtub.draw(pen, posed, scene.clock)
+  // A floating tub rides the swell.
+  swell = if motion.is_afloat(scene.street, x) {
+    0.03 * (x * 4.0 - scene.clock * 2.0).sin()
+  } else {
+    0.0
+  }
+
+  ink.placed(pen, at(0.0, swell), 0.0, () => bathtub.draw(pen, posed, scene.clock))
+  water.draw_harbor(pen, scene.camera, scene.street, scene.light, scene.clock)
 }

@@ -87,7 +87,8 @@ fn sprawled(street: Street, walk: Walk, foot: Foot, last: Boot, hip: Vector, sec
   from = last.sole - walk.tub_at(walk.ended).body.hip
   side = if from.x > 0.0 { 1.0 } else { -1.0 }
   twitch = 0.12 * (seconds * 16.0).sin() * (-seconds * 1.6).exp()
-  sole = hip + from.toward(at(1.2 * side, 0.42 - 0.2 * side + twitch), share)
+  height = (if foot == :left { 0.62 } else { 0.34 }) - 0.2 * side
+  sole = hip + from.toward(at(1.3 * side, height + twitch), share)
   Boot {
     sole: at(sole.x, max(sole.y, street.height_at(sole.x))),
     angle: last.angle + (1.6 * side - last.angle) * share,

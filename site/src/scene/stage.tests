@@ -38,3 +38,14 @@ test "the footprints and the drain are drawn where they are" {
   expect color_near_tub(tab, 3.98 - x, 0.2 * (x - 3.98) - 0.07) == red
   expect color_near_tub(tab, 6.68 - x, 0.2 * (x - 6.68)) == (20, 24, 38)
 }
+
+test "a tub that arrives floats, with its bottom under the water" {
+  tab = open_page()
+  tab.click("Let go")
+  wait(11s)
+
+  // The camera stops 2.6 m past the line, where the sea is 0.23 m below the slope.
+  (r, _, b) = color_near_tub(tab, 1.5, -0.35)
+  expect r < 110 and b > 190
+  expect color_near_tub(tab, 1.4, -0.1) == (255, 253, 247)
+}

@@ -141,10 +141,10 @@ fn draw_lamp(pen: Pen, light: Light) {
 pub fn draw_flag(pen: Pen, street: Street, clock: F64) {
   ink.placed(pen, over(street, street.length, half_depth), 0.0, () => {
     flutter = 0.05 * (clock * 4.0).sin()
-    ink.trace(pen, [at(0.0, 2.2), at(1.4, 1.96 + flutter), at(0.0, 1.72)])
+    ink.trace(pen, [at(0.0, 1.9), at(1.4, 1.66 + flutter), at(0.0, 1.42)])
     ink.paint(pen, "#e8533c")
-    ink.write(pen, "SEA", at(0.32, 1.96), 0.2, "#fff")
-    ink.trace(pen, [at(0.0, 0.0), at(0.0, 2.26)])
+    ink.write(pen, "SEA", at(0.32, 1.66), 0.2, "#fff")
+    ink.trace(pen, [at(0.0, 0.0), at(0.0, 1.96)])
     ink.tube(pen, "#fff", 0.04)
   })
 }
