@@ -1,12 +1,15 @@
 // A bathtub on bedspring legs, which gravity walks down a street.
+import widgets/tabs
 import ./panels/controls { Controls }
+import ./panels/ending { Ending }
 import ./panels/score { Score }
+import ./panels/stamps { Goal, StreetTabs }
 import ./scene/stage { Stage }
 
 view Page() {
   <main>
-    <header class="masthead"><h1>"The Bathtub Takes a Walk"</h1></header>
-    <section class="stage" aria-label="The street"><Stage/><Score/></section>
+    <header class="masthead"><h1>"The Bathtub Takes a Walk"</h1><StreetTabs/></header>
+    <tabs.Panel id="streets" class="stage"><Stage/><Score/><Goal/><Ending/></tabs.Panel>
     <div class="deck"><Controls/></div>
   </main>
 }

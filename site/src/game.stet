@@ -1,4 +1,6 @@
 // What the player has chosen, and how far the page has played the walk that came of it.
+import storage
+import ./rules/album as albums { Album, Stamp }
 import ./rules/contacts { Contact }
 import ./rules/energy { Tub }
 import ./rules/setup as setups { Dial }
@@ -14,6 +16,13 @@ pub var walk: Frozen<Walk>? = none
 var playhead = 0.0
 pub var is_playing = false
 
+// Whether this walk has been played as far as its ending, and whether it then won a stamp.
+pub var has_ended = false
+pub var has_won_stamp = false
+
+live saved_album = storage.slot("album", Album())
+pub live album = @saved_album.value
+
 pub live street = @place.street()
 pub live time = @playhead.to_int_clamped(0, 3_600_000)
 pub live tub: Tub = if @walk is some(walk) { walk.tub_at(@time) } else { Tub(@setup) }
@@ -27,7 +36,21 @@ pub fn turn(dial: Dial, tenths: Int) {
   @setup = turned
 }
 
+pub fn go_to(chosen: Place) {
+  if chosen == @place { return }
+  carry_back()
+  @place = chosen
+}
+
+pub fn watch_again(stamp: Stamp) {
+  go_to(stamp.place)
+  @setup = stamp.setup
+  let_go()
+}
+
 pub fn carry_back() {
+  @has_ended = false
+  @has_won_stamp = false
   @walk = none
   @playhead = 0.0
   @is_playing = false
@@ -53,7 +76,16 @@ task play {
 }
 
 fn advance(milliseconds: F64) {
-  duration = F64(@walk?.duration() else return)
-  @playhead = min(@playhead + milliseconds, duration)
-  if @playhead == duration { @is_playing = false }
+  current = @walk else return
+  @playhead = min(@playhead + milliseconds, F64(current.duration()))
+  if @time == current.duration() { @is_playing = false }
+  if @time >= current.ended and not @has_ended { finish(current) }
+}
+
+fn finish(finished: Walk) {
+  @has_ended = true
+  where_walked = @place
+  if finished.ending == :arrived {
+    @has_won_stamp = @saved_album.change(it => it.award(where_walked, finished))
+  }
 }

@@ -16,3 +16,7 @@ pub fn set_dials(tab: BrowserTab, angle: Int, stiffness: Int, shove: Int) {
 pub fn dials(tab: BrowserTab) -> List<Text> { tab.texts(css(".dial .reading")) }
 
 pub fn score(tab: BrowserTab) -> List<Text> { tab.texts(css(".score dd")) }
+
+pub fn choose_street(tab: BrowserTab, title: Str) { tab.click(css(".street-name", text: title)) }
+
+pub fn ending(tab: BrowserTab) -> List<Text> { tab.texts(css(".ending h2, .ending p")) }

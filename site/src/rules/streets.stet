@@ -4,9 +4,9 @@ import ./street { Street, Stretch }
 
 pub table Place | title: Str         | blurb: Str {
   lather        | "Lather Lane"      | "One open drain, and then the sea."
-  loofah        | "Loofah Crossing"  | "A side road, with a curb down and a curb up."
-  plug          | "Plughole Parade"  | "Somebody has borrowed all the drain covers."
-  steam         | "Steam Hill"       | "Steep enough to turn a stroll into a run."
+  loofah        | "Loofah Crossing"  | "Mind the yellow curbs."
+  plug          | "Plughole Parade"  | "Who took all the drain covers?"
+  steam         | "Steam Hill"       | "So steep that it wants to run."
   tepid         | "Tepid Terrace"    | "So gentle that every joule counts."
   last_drop     | "Last Drop Street" | "Everything at once, in the dark."
 }

@@ -1,0 +1,74 @@
+import test_tabs { BrowserTab, css, wait }
+import ../helpers { choose_street, dials, ending, open_page, score, set_dials }
+
+with test_tabs
+
+fn won(tab: BrowserTab) -> List<Text> { tab.texts(css(".stamp.won")) }
+
+test "reaching the sea wins a stamp once, which outlasts a reload" {
+  tab = open_page()
+  tab.click("Let go")
+  wait(7s)
+  expect won(tab).is_empty() and ending(tab).is_empty()
+  wait(2s)
+  expect ending(tab) == [
+    "It strolled to the sea!",
+    "That took 15 steps and 7.5 seconds.",
+    "New stamp! That's 1 of 18.",
+    "Can you make it limp? Try long strides.",
+  ]
+
+  tab.click("Go again")
+  wait(9s)
+  expect ending(tab).size == 3 and not ending(tab).has("New stamp! That's 1 of 18.")
+  tab.reload()
+  expect won(tab) == ["Stroll"] and tab.count(css(".pips .won")) == 1
+}
+
+test "the next street starts afresh, and a drain there wins nothing" {
+  tab = open_page()
+  tab.click("Let go")
+  wait(9s)
+  tab.click("On to Loofah Crossing")
+  expect score(tab) == ["0", "—", "0.0 m"] and ending(tab).is_empty()
+  tab.click("Let go")
+  wait(9s)
+  expect ending(tab)[0] == "Down the drain." and won(tab).is_empty()
+}
+
+test "leaving a street halfway down wins nothing on either" {
+  tab = open_page()
+  tab.click("Let go")
+  wait(7s)
+  choose_street(tab, "Steam Hill")
+  wait(3s)
+  expect tab.count(css(".pips .won")) == 0 and ending(tab).is_empty()
+}
+
+test "a stamp plays its walk again" {
+  tab = open_page()
+  set_dials(tab, 155, 115, 23)
+  tab.click("Let go")
+  wait(8s)
+  set_dials(tab, 270, 200, 4)
+  tab.click("Watch your gallop again")
+  wait(8s)
+  expect dials(tab) == ["15.5°", "11.5 kN/m", "2.3 m/s"]
+  expect ending(tab)[0] == "It galloped to the sea!"
+}
+
+test "two tabs that win at once keep both stamps" {
+  (first, second) = (open_page(), open_page())
+  set_dials(second, 225, 120, 8)
+  first.click("Let go")
+  second.click("Let go")
+  wait(11s)
+  expect won(first) == ["Stroll", "Limp"] and won(second) == ["Stroll", "Limp"]
+}
+
+test "a damaged album starts empty" {
+  tab = open_page()
+  tab.store(:local, "album", `{"stamps":[{"place":"atlantis"}]}`)
+  tab.reload()
+  expect won(tab).is_empty() and tab.is_visible("Let go")
+}

@@ -1,0 +1,58 @@
+// What the page says about a walk that's over.
+import ./contacts { Foot, count_steps }
+import ./gait { Gait }
+import ./street { Hazard, Street }
+import ./walk { Walk }
+
+pub data Verdict { headline: Text, account: Text, advice: Text = "" }
+
+pub fn of(street: Street, walk: Walk) -> Verdict {
+  steps = count_steps(walk.contacts).with_noun("step", "steps")
+  match walk.ending {
+    :arrived => Verdict {
+      headline: "It {verb(walk.gait() else :stagger)} to the sea!",
+      account: "That took {steps} and {(F64(walk.ended) / 1000.0).to_fixed(1)} seconds.",
+    }
+    :caught(hazard, foot, x) => Verdict {
+      headline: if hazard == :drain { "Down the drain." } else { "It tripped on the curb." },
+      account: near_miss(street, hazard, foot, x),
+      advice: "A small turn of any dial moves every footprint.",
+    }
+    :fell_forward => Verdict {
+      headline: "It fell on its nose.",
+      account: "After {steps}, no leg got out in front in time.",
+      advice: "Try a wider leg angle, or stiffer springs.",
+    }
+    :fell_backward => Verdict {
+      headline: "It toppled backward.",
+      account: "After {steps}, it couldn't get over its own front leg.",
+      advice: "Try a narrower leg angle, or softer springs.",
+    }
+    :stood_still => Verdict {
+      headline: "It sat down.",
+      account: "After {steps}, it had no speed left.",
+      advice: "Try a narrower leg angle, or a harder shove.",
+    }
+  }
+}
+
+table verb(gait: Gait) -> Str {
+  :stroll  => "strolled"
+  :limp    => "limped"
+  :gallop  => "galloped"
+  :stagger => "staggered"
+}
+
+// Says which way was the shorter one past the hazard.
+fn near_miss(street: Street, hazard: Hazard, foot: Foot, x: F64) -> Text {
+  stretches = if hazard == :drain { street.drains } else { street.curbs() }
+  stretch = stretches.first_where(it => it.has(x)) else panic("a boot was caught on clear ground")
+  (meters, way) = if x < stretch.middle() {
+    (x - stretch.from, "sooner")
+  } else {
+    (stretch.to - x, "further")
+  }
+
+  centimeters = (meters * 100.0).floor().to_int_clamped(0, 1000) + 1
+  "The {foot.name} boot landed at {x.to_fixed(1)} m. Just {centimeters} cm {way} and it would have been clear."
+}

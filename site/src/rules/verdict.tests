@@ -1,0 +1,26 @@
+import ./setup { Setup }
+import ./street { Stretch }
+
+const plain = Street { slope: 0.2, length: 12.0 }
+
+fn said(street: Street, angle: Int, stiffness: Int, shove: Int) -> Text {
+  verdict = of(street, Walk(street, Setup { angle, stiffness, shove }))
+  "{verdict.headline} {verdict.account}"
+}
+
+// The third step of this stroll lands at 2.28 m, on the right boot.
+test "a near miss gives the shorter way round" {
+  expect said(Street { ..plain, drains: [Stretch { from: 2.205, to: 2.5 }] }, 180, 120, 12)
+    == "Down the drain. The right boot landed at 2.3 m. Just 8 cm sooner and it would have been clear."
+  expect said(Street { ..plain, crossings: [Stretch { from: 2.315, to: 5.0 }] }, 180, 120, 12)
+    .starts_with("It tripped on the curb. The right boot landed at 2.3 m.")
+  expect said(Street { ..plain, drains: [Stretch { from: 2.0, to: 2.325 }] }, 180, 120, 12)
+    .ends_with("Just 5 cm further and it would have been clear.")
+}
+
+test "each other ending has its own words" {
+  expect said(plain, 180, 120, 12) == "It strolled to the sea! That took 15 steps and 7.5 seconds."
+  expect said(plain, 100, 60, 4).starts_with("It fell on its nose.")
+  expect said(plain, 270, 200, 4).starts_with("It toppled backward.")
+  expect said(plain, 260, 85, 8).starts_with("It sat down.")
+}
