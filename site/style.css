@@ -38,3 +38,11 @@ main {
 .gait-limp { --gait: light-dark(#7a45c2, #c4a2f5) }
 .gait-gallop { --gait: light-dark(#c2287a, #f78fc4) }
 .gait-stagger { --gait: light-dark(#9a5b00, #f2b656) }
+
+.panel > header { display: flex; flex-wrap: wrap; align-items: baseline; justify-content: space-between; gap: 2px 12px }
+.panel h2 { margin: 0; font-size: 1.05rem }
+
+/* A key to a chart's colors. Each item sets --mark. */
+.key { display: flex; flex-wrap: wrap; gap: 0 12px; margin: 0; padding: 0; color: var(--muted-foreground); font-size: 0.75rem; list-style: none }
+.key li { margin: 0 }
+.key li::before { content: ""; display: inline-block; width: 9px; height: 9px; margin-right: 4px; border-radius: 3px; background: var(--mark); box-shadow: 0 0 0 1px var(--edge) }

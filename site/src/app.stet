@@ -1,7 +1,10 @@
 // A bathtub on bedspring legs, which gravity walks down a street.
 import widgets/tabs
+import ./panels/budget { Budget }
 import ./panels/controls { Controls }
 import ./panels/ending { Ending }
+import ./panels/footprints { Footprints }
+import ./panels/rhythm { Rhythm }
 import ./panels/score { Score }
 import ./panels/stamps { Goal, StreetTabs }
 import ./scene/stage { Stage }
@@ -10,6 +13,6 @@ view Page() {
   <main>
     <header class="masthead"><h1>"The Bathtub Takes a Walk"</h1><StreetTabs/></header>
     <tabs.Panel id="streets" class="stage"><Stage/><Score/><Goal/><Ending/></tabs.Panel>
-    <div class="deck"><Controls/></div>
+    <div class="deck"><Controls/><Footprints/><Rhythm/><Budget/></div>
   </main>
 }

@@ -3,8 +3,10 @@ import storage
 import ./rules/album as albums { Album, Stamp }
 import ./rules/contacts { Contact }
 import ./rules/energy { Tub }
+import ./rules/gait
 import ./rules/setup as setups { Dial }
 import ./rules/streets { Place }
+import ./rules/trail as trails { Trail }
 import ./rules/walk as walks { Walk }
 
 pub var place = Place.lather
@@ -20,6 +22,9 @@ pub var is_playing = false
 pub var has_ended = false
 pub var has_won_stamp = false
 
+// The footprints of the try before, on this street, to compare with.
+pub var last_trail = Trail {}
+
 live saved_album = storage.slot("album", Album())
 pub live album = @saved_album.value
 
@@ -27,6 +32,8 @@ pub live street = @place.street()
 pub live time = @playhead.to_int_clamped(0, 3_600_000)
 pub live tub: Tub = if @walk is some(walk) { walk.tub_at(@time) } else { Tub(@setup) }
 pub live contacts: List<Contact> = if @walk is some(walk) { walk.contacts_by(@time) } else { [] }
+pub live gait_now = gait.gaits(@contacts).last()
+pub live trail = if @walk is some(walk) { trails.of(walk, @time) } else { Trail {} }
 
 // There's no steering, so turning a dial takes the tub back to the top.
 pub fn turn(dial: Dial, tenths: Int) {
@@ -40,6 +47,7 @@ pub fn go_to(chosen: Place) {
   if chosen == @place { return }
   carry_back()
   @place = chosen
+  @last_trail = Trail {}
 }
 
 pub fn watch_again(stamp: Stamp) {
@@ -49,6 +57,10 @@ pub fn watch_again(stamp: Stamp) {
 }
 
 pub fn carry_back() {
+  if @walk is some(walk) {
+    @last_trail = trails.of(walk, if @has_ended { walk.ended } else { @time })
+  }
+
   @has_ended = false
   @has_won_stamp = false
   @walk = none

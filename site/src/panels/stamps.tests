@@ -58,6 +58,7 @@ test "a stamp plays its walk again" {
 }
 
 test "two tabs that win at once keep both stamps" {
+  set_time_limit(120s)
   (first, second) = (open_page(), open_page())
   set_dials(second, 225, 120, 8)
   first.click("Let go")

@@ -11,8 +11,9 @@ pub table Gait | title: Str | meaning: Str {
 
 pub Gait is Json
 
-// A gait is read from this many landings in a row, which is two by each foot.
-pub const window = 4
+// A gait is read from four landings in a row, which is two by each foot. The very first landing
+// ends only half a step, so it's left out, and the fifth is the first to have a gait.
+const first_named = 5
 
 // The milliseconds between this landing and the one before.
 fn pace(contacts: [Contact], at: Size) -> Int {
@@ -21,11 +22,11 @@ fn pace(contacts: [Contact], at: Size) -> Int {
   (contacts[at].landed - contacts[at - 1].landed).abs()
 }
 
-// The gait of the four landings that end at this one, or none if there haven't been four.
+// The gait of the four landings that end at this one, or none if it's too soon to say.
 pub fn gait_at(contacts: [Contact], at: Size) -> Gait? {
   require at < contacts.size
-  claim (result is none) == (at < window)
-  claim if at >= window { result == some(described(contacts, at)) }
+  claim (result is none) == (at < first_named)
+  claim if at >= first_named { result == some(described(contacts, at)) }
 
   // A tub that hops on one foot is never said to walk, and one that stays down never gallops.
   claim if result is some(gait) and gait != :stagger {
@@ -39,7 +40,7 @@ pub fn gait_at(contacts: [Contact], at: Size) -> Gait? {
   // Steps that all take as long are never a limp.
   claim if result == some(:limp) { pace(contacts, at) != pace(contacts, at - 1) }
 
-  if at < window { return none }
+  if at < first_named { return none }
   recent = [at - 3, at - 2, at - 1, at]
   if not recent.all(i => is_step(contacts, i)) { return :stagger }
 
@@ -57,7 +58,7 @@ fn is_much_slower(pace: Int, other: Int) -> Bool { pace * 100 > other * 115 }
 
 // The names as a watcher would define them, to hold `gait_at` to.
 spec fn described(contacts: [Contact], at: Int) -> Gait {
-  require window <= at < contacts.size
+  require first_named <= at < contacts.size
 
   alternates = every i in at - 3..=at { contacts[i].foot != contacts[i - 1].foot }
   flies_twice = any i in at - 3..=at {

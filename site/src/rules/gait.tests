@@ -1,9 +1,10 @@
 import ./contacts { Foot }
 
-// Alternate landings that are `paces` apart. Each boot lifts `overlap` after the next one lands.
+// An opening half step, and then alternate landings that are `paces` apart. Each boot lifts
+// `overlap` after the next one lands.
 fn rhythm(paces: [Int], overlap: Int) -> List<Contact> {
   var contacts = List<Contact>(), time = 0
-  for at, pace in paces + [500] {
+  for at, pace in [200] + paces + [500] {
     foot: Foot = if at % 2 == 0 { :left } else { :right }
     contacts.push(Contact { foot, x: 0.0, landed: time, lifted: time + pace + overlap })
     time += pace
@@ -12,9 +13,9 @@ fn rhythm(paces: [Int], overlap: Int) -> List<Contact> {
   contacts
 }
 
-fn named(paces: [Int], overlap: Int) -> Gait? { gait_at(rhythm(paces, overlap), paces.size) }
+fn named(paces: [Int], overlap: Int) -> Gait? { gait_at(rhythm(paces, overlap), paces.size + 1) }
 
-test "nothing is named before the fourth step" {
+test "nothing is named before the fourth whole step" {
   expect named([400, 400, 400], 50) is none
   expect gaits([]).is_empty()
 }
@@ -38,11 +39,11 @@ test "one slow step isn't a limp" {
 
 test "a hop or a single leap is a stagger, until four good steps have followed it" {
   var hopping = rhythm([400, 400, 400, 400, 400, 400], 50)
-  hopping[0].foot = :right
+  hopping[1].foot = :left
   expect gaits(hopping) == [:stagger, :stroll, :stroll]
 
   var leaping = rhythm([400, 400, 400, 400, 400, 400], 50)
-  leaping[1].lifted = 700
+  leaping[2].lifted = 900
   expect gaits(leaping) == [:stagger, :stagger, :stroll]
 }
 

@@ -1,0 +1,49 @@
+import test_tabs { BrowserTab, css, wait }
+import ../helpers { open_page, set_dials }
+
+with test_tabs
+
+fn figures(tab: BrowserTab) -> List<Int> {
+  tab.texts(css(".budget .figure"))
+    .map(text => text.replace(",", "").replace(" J", "").to_int() else panic("not joules"))
+}
+
+fn share_of_bar(tab: BrowserTab, part: Str) -> Text {
+  (tab.bounding_box(css(".bar .{part}")).width / tab.bounding_boxes(css(".bar"))[0].width).to_fixed(
+    2
+  )
+}
+
+test "before the walk, the tub has just its shove" {
+  tab = open_page()
+  tab.type("Shove", "30")
+
+  // That's half of 80 kg times 3 m/s squared, on a scale of 600 J.
+  expect figures(tab) == [360, 360]
+  expect ["shove", "drop", "motion", "springs"].map(part => share_of_bar(tab, part))
+    == ["0.60", "0.00", "0.60", "0.00"]
+}
+
+test "afloat, it has been given its shove and its whole drop, and has almost none left" {
+  tab = open_page()
+  tab.click("Let go")
+  wait(11s)
+
+  // The hip has dropped 1 + 2.4 + 0.75 + 0.2 m, at 784.8 N, and the shove was 57.6 J.
+  expect figures(tab)[0] == 3471 and figures(tab)[1] < 5
+  expect share_of_bar(tab, "drop") == "0.98"
+}
+
+test "it's never shown to have more than it was given, and the springs take their turn" {
+  tab = open_page()
+  set_dials(tab, 130, 180, 32)
+  tab.click("Let go")
+  var has_sprung = false
+  for _ in 0..20 {
+    wait(100ms)
+    expect figures(tab)[1] <= figures(tab)[0]
+    if share_of_bar(tab, "springs") != "0.00" { has_sprung = true }
+  }
+
+  expect has_sprung
+}

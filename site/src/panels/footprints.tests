@@ -1,0 +1,45 @@
+import test_tabs { BrowserTab, css, wait }
+import ../helpers { choose_street, open_page, score, set_dials }
+
+with test_tabs
+
+// The middles of some marks, in meters down a street of this length, as they're laid out.
+fn places(tab: BrowserTab, selector: Str, length: F64) -> List<Text> {
+  map = tab.bounding_box(css(".map"))
+  tab.bounding_boxes(css(selector)).map(box => {
+    ((box.x + box.width / 2.0 - map.x) / map.width * (length + 1.2) - 0.6).abs().to_fixed(1)
+  })
+}
+
+test "the map shows each boot's prints where they landed, and names the gait" {
+  tab = open_page()
+  expect tab.count(css(".print")) == 0 and places(tab, ".patch.drain", 12.0) == ["6.7"]
+  tab.click("Let go")
+  wait(2600ms)
+  expect places(tab, ".now .print.left", 12.0) == ["0.0", "1.5", "3.1"]
+  expect places(tab, ".now .print.right", 12.0) == ["0.6", "2.3", "3.9"]
+  expect tab.texts(css(".spell")) == ["Stroll"] and places(tab, ".spell", 12.0) == ["3.5"]
+}
+
+test "the map marks where it went wrong, and keeps that for the next try on the same street" {
+  tab = open_page()
+  choose_street(tab, "Loofah Crossing")
+  tab.click("Let go")
+  wait(9s)
+  expect places(tab, ".now .mishap", 14.0) == ["11.2"]
+  tab.type("Shove", "13")
+  tab.type("Shove", "14")
+  expect places(tab, ".last .mishap", 14.0) == ["11.2"]
+  expect tab.count(css(".last .print")) == 14 and tab.count(css(".now .print")) == 0
+  choose_street(tab, "Steam Hill")
+  expect tab.count(css(".print, .mishap")) == 0
+}
+
+test "a hop leaves a print, but isn't counted as a step" {
+  tab = open_page()
+  set_dials(tab, 140, 220, 18)
+  tab.click("Let go")
+  wait(12s)
+  (prints, hops) = (tab.count(css(".now .print")), tab.count(css(".now .hop")))
+  expect (prints, hops) == (25, 4) and score(tab)[0] == "20"
+}

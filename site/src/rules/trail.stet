@@ -1,0 +1,57 @@
+// What a walk leaves on the street, as far as it has got.
+import ./contacts { Contact, Foot, is_step }
+import ./gait { Gait, gait_at }
+import ./walk { Walk }
+
+// A hop is a landing on the foot that landed last, which doesn't count as a step.
+pub data Print { foot: Foot, x: F64, is_hop: Bool }
+
+// A length of street over which the gait kept one name.
+pub data Spell { gait: Gait, from: F64, to: F64 }
+
+// `mishap` is where the walk went wrong, once it has.
+pub data Trail { prints: List<Print> = [], spells: List<Spell> = [], mishap: F64? = none }
+
+pub fn of(walk: Walk, time: Int) -> Trail {
+  contacts = walk.contacts_by(time)
+  Trail {
+    prints: prints(contacts),
+    spells: spells(contacts),
+    mishap: if time >= walk.ended { mishap(walk) } else { none },
+  }
+}
+
+fn prints(contacts: [Contact]) -> List<Print> {
+  List.filled_by(contacts.size, at => {
+    Print {
+      foot: contacts[at].foot,
+      x: contacts[at].x,
+      is_hop: at > 0 and not is_step(contacts, at),
+    }
+  })
+}
+
+// A step backward adds no length, so spells never overlap.
+fn spells(contacts: [Contact]) -> List<Spell> {
+  var found = List<Spell>(), furthest = 0.0
+  for at, contact in contacts {
+    from = furthest
+    furthest = max(furthest, contact.x)
+    gait = gait_at(contacts, at) else continue
+    if found.last()?.gait == some(gait) {
+      found[found.size - 1].to = furthest
+    } else {
+      found.push(Spell { gait, from, to: furthest })
+    }
+  }
+
+  found
+}
+
+fn mishap(walk: Walk) -> F64? {
+  match walk.ending {
+    :arrived => none
+    :caught(_, _, x) => x
+    :fell_forward | :fell_backward | :stood_still => walk.tub_at(walk.ended).body.hip.x
+  }
+}
