@@ -7,7 +7,7 @@ import ./ink { Pen, at, disc, fill, line, paint, placed, scatter, stroke, trace,
 import ./pose { Boot, Pose }
 
 const brass = "#e9b949"
-const steel = "#d5dde6"
+const steel = "#eef2f7"
 const rim_height = 0.6
 const boot_height = 0.25
 
@@ -27,7 +27,7 @@ pub fn draw(pen: Pen, pose: Pose, clock: F64) {
 fn draw_leg(pen: Pen, hip: Vector, boot: Boot, foot: Foot) {
   ankle = boot.sole - hanging(boot.angle) * (boot_height - 0.02)
   trace(pen, coil(hip, ankle))
-  tube(pen, if foot == :left { "#9fb0c4" } else { steel }, 0.016)
+  tube(pen, if foot == :left { "#b4c4d8" } else { steel }, 0.022)
   placed(pen, boot.sole, boot.angle, () => draw_boot(pen, ink.boot_color(foot)))
 }
 

@@ -8,7 +8,7 @@ pub table Light | zenith: Str | horizon: Str | sun: Str  | sea: Str  | haze: Str
   overcast      | "#93abc2"   | "#e3e9ea"    | "#f2f5f4" | "#5c9aa8" | "#dbe3e877" | "#33455c14"
   golden        | "#7fb6de"   | "#ffdf9e"    | "#fff0b0" | "#48a2b8" | "#ffe2b055" | "#ff9d2e14"
   sunset        | "#7d6bb8"   | "#ffad85"    | "#ffe3a3" | "#6b7fbd" | "#f0a5a066" | "#5b2a6e2b"
-  night         | "#111a45"   | "#41508f"    | "#fff8dc" | "#27407e" | "#232f6899" | "#0e154a4d"
+  night         | "#111a45"   | "#41508f"    | "#fff8dc" | "#3558a0" | "#2c3a7e99" | "#10185a38"
 }
 
 pub table of(place: Place) -> Light {

@@ -33,7 +33,6 @@ fn draw_street(pen: Pen, scene: Scene) {
   Scene { camera, street, light, clock } = scene
   sky.draw(pen, camera, light, clock)
   town.draw_houses(pen, camera, street, light)
-  wash(pen, camera, light.haze)
   town.draw_wall(pen, camera, street)
   pavement.draw(pen, camera, street, clock)
   wash(pen, camera, light.shade)

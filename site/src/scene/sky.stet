@@ -26,6 +26,7 @@ pub fn draw(pen: Pen, camera: Camera, light: Light, clock: F64) {
 
     draw_headland(pen, far_corner.x * 0.8 + 0.5 - camera.focus.x * 0.04, light)
     box(pen, at(corner.x, far_corner.y), width, horizon - far_corner.y, light.sea)
+    box(pen, at(corner.x, far_corner.y), width, horizon - far_corner.y, light.haze)
     draw_glints(pen, corner.x, width, clock)
   })
 }

@@ -37,46 +37,48 @@ fn draw_house(pen: Pen, number: Int, light: Light) {
   half = house_width / 2.0
   stories = if scatter(number, 1) > 0.7 { 3 } else { 2 }
   eaves = F64(stories) * story_height + 0.3 + 0.3 * scatter(number, 2)
-  (plaster, roof) = (pick(plasters, number * 5), pick(paints, number * 3))
-  box(pen, at(0.45, eaves), 0.3, 1.0, "#a9705c")
-  box(pen, at(-half, -1.5), house_width + 0.02, eaves + 1.5, plaster)
+  (plaster, tiles) = (pick(plasters, number * 5), pick(paints, number * 3))
+  draw_far(pen, oblong(at(0.45, eaves), 0.3, 1.0), "#a9705c", light)
+  draw_far(pen, oblong(at(-half, -1.5), house_width + 0.02, eaves + 1.52), plaster, light)
   box(pen, at(half - 0.14, -1.5), 0.16, eaves + 1.5, "#00000012")
+
+  (left, right) = (at(-half - 0.1, eaves), at(half + 0.1, eaves))
   if number.floor_mod(3) == 0 {
-    gable = [at(-half, eaves - 0.02), at(0.0, eaves + 0.95), at(half, eaves - 0.02)]
-    polygon(pen, gable, plaster)
-    line(pen, gable, roof, 0.17)
-    disc(pen, at(0.0, eaves + 0.3), 0.17, "#fffaf0")
+    draw_far(pen, [left, right, at(0.0, eaves + 1.1)], tiles, light)
+    draw_far(pen, [left + at(0.3, 0.0), right - at(0.3, 0.0), at(0.0, eaves + 0.85)], plaster, light)
   } else {
-    ridge = eaves + 0.65
-    polygon(
-      pen,
-      [
-        at(-half - 0.08, eaves),
-        at(half + 0.08, eaves),
-        at(half - 0.3, ridge),
-        at(0.3 - half, ridge),
-      ],
-      roof,
-    )
+    draw_far(pen, [left, right, right + at(-0.4, 0.65), left + at(0.4, 0.65)], tiles, light)
   }
 
   for story in 0..stories {
     for column in 0..3 {
       x = F64(column - 1) * 0.74 - 0.04
       if story == 0 and column == number.floor_mod(3) {
-        box(pen, at(x - 0.25, -0.5), 0.5, 1.65, pick(paints, number + 1))
+        draw_far(pen, oblong(at(x - 0.25, -0.5), 0.5, 1.65), pick(paints, number + 1), light)
       } else {
-        is_lit = light.has_lamps_lit() and scatter(number, story * 3 + column) > 0.4
-        draw_window(pen, at(x, 0.5 + F64(story) * story_height), is_lit)
+        is_lit = light.has_lamps_lit() and scatter(number, story * 3 + column) > 0.5
+        draw_window(pen, at(x, 0.5 + F64(story) * story_height), is_lit, light)
       }
     }
   }
 }
 
-fn draw_window(pen: Pen, sill: Vector, is_lit: Bool) {
-  box(pen, sill - at(0.23, 0.0), 0.46, 0.68, "#fffaf0")
-  box(pen, sill + at(-0.18, 0.06), 0.36, 0.57, if is_lit { "#ffe45c" } else { "#6f93b3" })
-  box(pen, sill + at(-0.18, 0.33), 0.36, 0.04, "#fffaf0")
+fn draw_window(pen: Pen, sill: Vector, is_lit: Bool, light: Light) {
+  draw_far(pen, oblong(sill - at(0.23, 0.0), 0.46, 0.68), "#fffaf0", light)
+  for height in [0.06, 0.37] {
+    pane = oblong(sill + at(-0.18, height), 0.36, 0.26)
+    if is_lit { polygon(pen, pane, "#ffdf5e") } else { draw_far(pen, pane, "#6f93b3", light) }
+  }
+}
+
+// The haze keeps the houses from competing with the tub.
+fn draw_far(pen: Pen, corners: [Vector], color: Str, light: Light) {
+  polygon(pen, corners, color)
+  ink.fill(pen, light.haze)
+}
+
+fn oblong(corner: Vector, width: F64, height: F64) -> List<Vector> {
+  [corner, corner + at(width, 0.0), corner + at(width, height), corner + at(0.0, height)]
 }
 
 pub fn draw_wall(pen: Pen, camera: Camera, street: Street) {
