@@ -39,7 +39,7 @@ main {
 .gait-gallop { --gait: light-dark(#c2287a, #f78fc4) }
 .gait-stagger { --gait: light-dark(#9a5b00, #f2b656) }
 
-.panel > header { display: flex; flex-wrap: wrap; align-items: baseline; justify-content: space-between; gap: 2px 12px }
+.panel > header { display: flex; flex-wrap: wrap; align-items: center; justify-content: space-between; gap: 2px 12px }
 .panel h2 { margin: 0; font-size: 1.05rem }
 
 /* A key to a chart's colors. Each item sets --mark. */

@@ -4,6 +4,7 @@ import ./panels/budget { Budget }
 import ./panels/controls { Controls }
 import ./panels/ending { Ending }
 import ./panels/footprints { Footprints }
+import ./panels/replay { Replay }
 import ./panels/rhythm { Rhythm }
 import ./panels/score { Score }
 import ./panels/stamps { Goal, StreetTabs }
@@ -13,6 +14,6 @@ view Page() {
   <main>
     <header class="masthead"><h1>"The Bathtub Takes a Walk"</h1><StreetTabs/></header>
     <tabs.Panel id="streets" class="stage"><Stage/><Score/><Goal/><Ending/></tabs.Panel>
-    <div class="deck"><Controls/><Footprints/><Rhythm/><Budget/></div>
+    <div class="deck"><Controls/><Footprints><Replay/></Footprints><Rhythm/><Budget/></div>
   </main>
 }

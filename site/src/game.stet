@@ -9,6 +9,12 @@ import ./rules/streets { Place }
 import ./rules/trail as trails { Trail }
 import ./rules/walk as walks { Walk }
 
+pub table Speed | label: Str | title: Str | rate: F64 {
+  slow | "¼×" | "Slow motion" | 0.25
+  real | "1×" | "Real speed" | 1.0
+  fast | "3×" | "Fast forward" | 3.0
+}
+
 pub var place = Place.lather
 pub var setup = setups.opening
 
@@ -17,6 +23,7 @@ pub var walk: Frozen<Walk>? = none
 
 var playhead = 0.0
 pub var is_playing = false
+pub var speed = Speed.real
 
 // Whether this walk has been played as far as its ending, and whether it then won a stamp.
 pub var has_ended = false
@@ -74,6 +81,20 @@ pub fn let_go() {
   @is_playing = true
 }
 
+pub fn set_speed(chosen: Speed) { @speed = chosen }
+
+// Playing a walk that's over replays it.
+pub fn pause_or_play() {
+  current = @walk else return
+  if @time == current.duration() { @playhead = 0.0 }
+  @is_playing = not @is_playing
+}
+
+pub fn seek(milliseconds: Int) {
+  @playhead = F64(milliseconds)
+  @is_playing = false
+}
+
 task play {
   run while @is_playing
 
@@ -82,7 +103,7 @@ task play {
     now = await Window.next_frame()
 
     // A hidden tab gets no frames, so a long gap counts as a short one.
-    advance(min(now - last_frame, 100.0))
+    advance(min(now - last_frame, 100.0) * @speed.rate)
     last_frame = now
   }
 }

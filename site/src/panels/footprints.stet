@@ -13,10 +13,12 @@ fn across(x: F64) -> F64 { share(x + margin).clamp(0.0, 100.0) }
 
 fn share(meters: F64) -> F64 { (100.0 * meters / @map_length).round_to(2) }
 
-pub view Footprints() {
+// The children go in the header.
+pub view Footprints(children: view()) {
   <section class="panel footprints">
     <header>
       <h2>"Footprints"</h2>
+      children()
       <ul class="key">
         <li class="left">"left"</li>
         <li class="right">"right"</li>

@@ -1,0 +1,41 @@
+// Pausing, slowing and rewinding a walk. None of them changes what happens in it.
+import icons { Icon }
+import ../game { Speed }
+
+pub view Replay() {
+  <div class="replay">
+    <button
+      class="icon small ghost"
+      aria-label={if game.is_playing { "Pause" } else { "Play" }}
+      disabled={game.walk is none}
+      on.click={game.pause_or_play()}
+    >
+      if game.is_playing { <Icon name={icons.pause}/> } else { <Icon name={icons.play}/> }
+    </button>
+    // Until the walk has ended, a moving thumb would give away how long it lasts.
+    <input
+      type="range"
+      aria-label="Rewind"
+      aria-valuetext="{(F64(game.time) / 1000.0).to_fixed(2)} seconds"
+      min="0"
+      max={Int(game.walk?.duration() else 0)}
+      step="20"
+      disabled={not game.has_ended}
+      value={if game.has_ended { game.time } else { 0 }}
+      on.input={game.seek(value)}
+    />
+    <div class="segmented" role="group" aria-label="Speed">
+      for speed in Speed.all {
+        <button
+          class="small"
+          aria-label={speed.title}
+          title={speed.title}
+          aria-pressed={game.speed == speed}
+          on.click={game.set_speed(speed)}
+        >
+          {speed.label}
+        </button>
+      }
+    </div>
+  </div>
+}

@@ -1,0 +1,57 @@
+import test_tabs { css, wait }
+import ../helpers { ending, open_page, score }
+
+with test_tabs
+
+// The opening stroll lands at 0.27, 0.71, 1.22, 1.72, 2.24, 2.74 and 3.26 seconds.
+test "a paused walk stands still, and then goes on" {
+  tab = open_page()
+  expect tab.is_disabled("Play")
+  tab.click("Let go")
+  wait(1s)
+  tab.click("Pause")
+  wait(2s)
+  expect score(tab)[0] == "2" and tab.is_disabled("Rewind")
+  tab.click("Play")
+  wait(1200ms)
+  expect score(tab)[0] == "4"
+}
+
+test "the speed changes how soon the steps come, but not the walk" {
+  tab = open_page()
+  tab.click("Slow motion")
+  tab.click("Let go")
+  wait(2s)
+  expect score(tab)[0] == "1"
+  tab.click("Fast forward")
+  wait(3s)
+  expect ending(tab)[1] == "That took 15 steps and 7.5 seconds."
+}
+
+test "rewinding takes every figure back, and replaying wins no second stamp" {
+  tab = open_page()
+  tab.click("Fast forward")
+  tab.click("Let go")
+  wait(4s)
+  tab.type("Rewind", "3000")
+  wait(1s)
+  expect score(tab)[..2] == ["6", "Stroll"] and tab.count(css(".now .print")) == 7
+  expect ending(tab).is_empty()
+  tab.click("Play")
+  wait(3s)
+  expect ending(tab)[2] == "New stamp! That's 1 of 18."
+
+  tab.click("Play")
+  wait(400ms)
+  expect score(tab)[0] == "2"
+}
+
+test "a try that was rewound still leaves its whole trail" {
+  tab = open_page()
+  tab.click("Fast forward")
+  tab.click("Let go")
+  wait(3s)
+  tab.type("Rewind", "0")
+  tab.click("Carry it back")
+  expect tab.count(css(".last .print")) == 16
+}
