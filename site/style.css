@@ -28,7 +28,8 @@ main {
 .masthead h1 { margin: 0; font-size: 1.45rem; font-style: italic; line-height: 1; white-space: nowrap }
 
 .stage { position: relative; flex: 1; min-height: 360px; max-height: 760px }
-.stage canvas { position: absolute; inset: 0; width: 100%; height: 100%; border-radius: 16px }
+.stage canvas { position: absolute; inset: 0; width: 100%; height: 100%; border-radius: 16px; touch-action: pan-y pinch-zoom }
+.stage .grabbable { cursor: ew-resize }
 
 .deck { display: grid; grid-template-columns: 340px minmax(0, 1fr) minmax(0, 1fr); gap: 10px }
 .panel { padding: 10px 14px; border: 1px solid var(--edge); border-radius: 14px; background: var(--panel) }

@@ -6,6 +6,7 @@ import ../rules/street { Street }
 import ../rules/walk { Walk }
 import ./bathtub
 import ./camera { Camera }
+import ./handles
 import ./ink { Pen, at }
 import ./light { Light }
 import ./pavement
@@ -20,6 +21,7 @@ pub data Scene { camera: Camera, street: Street, light: Light, clock: F64 }
 pub fn draw_waiting(pen: Pen, scene: Scene, setup: Setup) {
   draw_street(pen, scene)
   draw_tub(pen, scene, pose.waiting(scene.street, setup))
+  handles.draw(pen, setup)
 }
 
 pub fn draw_walking(pen: Pen, scene: Scene, walk: Walk, time: Int) {

@@ -3,16 +3,45 @@ import browser
 import ../game
 import ../rules/vector { Vector }
 import ./camera { Camera }
+import ./handles { Handle }
 import ./ink { Pen }
 import ./light
 import ./picture
 
 pub view Stage() {
+  var hovered: Handle? = none
+  var held: Handle? = none
+
+  fn drag(event: PointerEvent) {
+    @hovered = handle_under(event)
+
+    // A walk that starts in the middle of a drag ends the drag.
+    if game.walk is not none { @held = none }
+    if @held is some(held) { game.turn(held.dial, held.setting_at(point_of(event))) }
+  }
+
   <canvas
     role="img"
     aria-label="A bathtub on bedspring legs, on {game.place.title}"
+    class.grabbable={game.walk is none and (@hovered is not none or @held is not none)}
     on.mount={await animate(element)}
+    on.pointerdown={if event.button == 0 { @held = handle_under(event) }}
+    on.pointermove={drag(event)}
+    on.pointerup={@held = none}
+    on.pointercancel={@held = none}
   ></canvas>
+}
+
+fn camera_for(width: F64, height: F64) -> Camera {
+  Camera(game.street, game.tub.body.hip.x, width, height)
+}
+
+fn point_of(event: PointerEvent) -> Vector {
+  camera_for(event.width, event.height).to_meters(Vector { x: event.x, y: event.y })
+}
+
+fn handle_under(event: PointerEvent) -> Handle? {
+  if game.walk is none { handles.near(point_of(event), game.setup) } else { none }
 }
 
 fn animate(canvas: HTMLCanvasElement) {
@@ -21,7 +50,7 @@ fn animate(canvas: HTMLCanvasElement) {
     now = await Window.next_frame()
     (width, height) = (F64(canvas.client_width), F64(canvas.client_height))
     if width == 0.0 or height == 0.0 { continue }
-    camera = Camera(game.street, game.tub.body.hip.x, width, height)
+    camera = camera_for(width, height)
     aim(canvas, pen, camera)
     is_calm = Window.matches_media("(prefers-reduced-motion: reduce)")
     draw(pen, camera, if is_calm { 0.0 } else { now / 1000.0 })
