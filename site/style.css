@@ -26,6 +26,8 @@ main {
 
 .masthead { display: flex; align-items: center; gap: 8px 18px }
 .masthead h1 { margin: 0; font-size: 1.45rem; font-style: italic; line-height: 1; white-space: nowrap }
+.masthead p { margin: 3px 0 0; color: var(--muted-foreground); font-size: 0.8rem }
+.tools { display: flex; gap: 2px }
 
 .stage { position: relative; flex: 1; min-height: 360px; max-height: 760px }
 .stage canvas { position: absolute; inset: 0; width: 100%; height: 100%; border-radius: 16px; touch-action: pan-y pinch-zoom }

@@ -8,11 +8,18 @@ import ./panels/replay { Replay }
 import ./panels/rhythm { Rhythm }
 import ./panels/score { Score }
 import ./panels/stamps { Goal, StreetTabs }
+import ./panels/tools { Tools }
 import ./scene/stage { Stage }
 
 view Page() {
   <main>
-    <header class="masthead"><h1>"The Bathtub Takes a Walk"</h1><StreetTabs/></header>
+    <header class="masthead">
+      <hgroup>
+        <h1>"The Bathtub Takes a Walk"</h1><p>"No motor, no steering. Just one shove."</p>
+      </hgroup>
+      <StreetTabs/>
+      <Tools/>
+    </header>
     <tabs.Panel id="streets" class="stage"><Stage/><Score/><Goal/><Ending/></tabs.Panel>
     <div class="deck"><Controls/><Footprints><Replay/></Footprints><Rhythm/><Budget/></div>
   </main>

@@ -2,17 +2,19 @@
 import storage
 import ./rules/album as albums { Album, Stamp }
 import ./rules/contacts { Contact }
+import ./rules/cues
 import ./rules/energy { Tub }
 import ./rules/gait
 import ./rules/setup as setups { Dial }
 import ./rules/streets { Place }
 import ./rules/trail as trails { Trail }
 import ./rules/walk as walks { Walk }
+import ./sound
 
-pub table Speed | label: Str | title: Str | rate: F64 {
-  slow | "¼×" | "Slow motion" | 0.25
-  real | "1×" | "Real speed" | 1.0
-  fast | "3×" | "Fast forward" | 3.0
+pub table Speed | label: Str | title: Str     | rate: F64 {
+  slow          | "¼×"       | "Slow motion"  | 0.25
+  real          | "1×"       | "Real speed"   | 1.0
+  fast          | "3×"       | "Fast forward" | 3.0
 }
 
 pub var place = Place.lather
@@ -110,7 +112,9 @@ task play {
 
 fn advance(milliseconds: F64) {
   current = @walk else return
+  before = @time
   @playhead = min(@playhead + milliseconds, F64(current.duration()))
+  for cue in cues.between(current, before, @time) { sound.play(cue, current.setup()) }
   if @time == current.duration() { @is_playing = false }
   if @time >= current.ended and not @has_ended { finish(current) }
 }

@@ -54,21 +54,37 @@ pub type Walk {
   pub readonly contacts: List<Contact>,
   pub readonly ending: Ending,
   pub readonly ended: Time,
+
+  // When the tub hit the sea or the street, after its legs had given way.
+  pub readonly crashed: Time,
 }
 
 pub fn Walk.new(street: Street, setup: Setup) -> Walk {
   var film = Film { setup, frames: [Tub(setup)] }
   var record: List<Contact> = [Contact { foot: :left, x: 0.0, landed: 0 }]
-  var ending: Ending? = none
-  while ending is none { ending = walk_a_tick(edit film, edit record, street) }
-
+  ending = walk_to_ending(edit film, edit record, street)
   ended = film.duration()
-  grip = if ending == some(:arrived) { wet_grip } else { dry_grip }
+  crashed = tumble(edit film, street, ending == :arrived)
+  Walk { film, contacts: record, ending, ended, crashed }
+}
+
+fn walk_to_ending(edit film: Film, edit record: List<Contact>, street: Street) -> Ending {
+  loop {
+    if walk_a_tick(edit film, edit record, street) is some(ending) { return ending }
+  }
+}
+
+// Returns the time of the crash.
+fn tumble(edit film: Film, street: Street, has_arrived: Bool) -> Time {
+  var crashed: Time? = none
   for _ in 0..tumble_ms / tick_ms {
-    _ = film.add(motion.tumbled(film.latest().body, street, grip))
+    body = motion.tumbled(film.latest().body, street, if has_arrived { wet_grip } else { dry_grip })
+    _ = film.add(body)
+    floor = if has_arrived { street.sea_level() } else { motion.resting_height(street, body.hip.x) }
+    if crashed is none and body.hip.y <= floor { crashed = film.duration() }
   }
 
-  Walk { film, contacts: record, ending: ending else panic("the loop sets it"), ended }
+  crashed else film.duration()
 }
 
 fn walk_a_tick(edit film: Film, edit record: List<Contact>, street: Street) -> Ending? {

@@ -45,7 +45,12 @@ fn draw_house(pen: Pen, number: Int, light: Light) {
   (left, right) = (at(-half - 0.1, eaves), at(half + 0.1, eaves))
   if number.floor_mod(3) == 0 {
     draw_far(pen, [left, right, at(0.0, eaves + 1.1)], tiles, light)
-    draw_far(pen, [left + at(0.3, 0.0), right - at(0.3, 0.0), at(0.0, eaves + 0.85)], plaster, light)
+    draw_far(
+      pen,
+      [left + at(0.3, 0.0), right - at(0.3, 0.0), at(0.0, eaves + 0.85)],
+      plaster,
+      light,
+    )
   } else {
     draw_far(pen, [left, right, right + at(-0.4, 0.65), left + at(0.4, 0.65)], tiles, light)
   }

@@ -2,7 +2,6 @@
 // replay splashes just as the walk did.
 import browser
 import ../rules/energy { gravity }
-import ../rules/motion
 import ../rules/street { Street }
 import ../rules/vector { Vector }
 import ../rules/walk { Walk }
@@ -44,8 +43,7 @@ pub fn draw_splashes(pen: Pen, street: Street, walk: Walk, time: Int) {
     draw_spray(pen, street, spray, time - contact.landed - 80, i)
   }
 
-  crash = crash_time(street, walk)
-  body = walk.tub_at(crash).body
+  body = walk.tub_at(walk.crashed).body
   spray = if walk.ending == :arrived {
     Spray {
       from: at(body.hip.x + 0.5, street.sea_level()),
@@ -57,23 +55,7 @@ pub fn draw_splashes(pen: Pen, street: Street, walk: Walk, time: Int) {
     Spray { from: body.hip + at(0.0, 0.7), drift: at(body.velocity.x, 0.0), speed: 4.2, drops: 45 }
   }
 
-  draw_spray(pen, street, spray, time - crash, 0)
-}
-
-// When the tub meets the sea or the street, after its legs have given way.
-pub fn crash_time(street: Street, walk: Walk) -> Int {
-  for time in Int(walk.ended)..Int(walk.duration()) by 20 {
-    hip = walk.tub_at(time).body.hip
-    floor = if walk.ending == :arrived {
-      street.sea_level()
-    } else {
-      motion.resting_height(street, hip.x)
-    }
-
-    if hip.y < floor + 0.05 { return time }
-  }
-
-  walk.duration()
+  draw_spray(pen, street, spray, time - walk.crashed, 0)
 }
 
 data Spray { from: Vector, drift: Vector, speed: F64, drops: Int }

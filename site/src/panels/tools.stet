@@ -1,0 +1,17 @@
+// The small buttons at the end of the masthead.
+import icons { Icon }
+import ../sound
+
+pub view Tools() {
+  <div class="tools">
+    <button
+      class="icon ghost"
+      aria-label="Mute"
+      title="Mute"
+      aria-pressed={sound.is_muted}
+      on.click={sound.mute_or_unmute()}
+    >
+      if sound.is_muted { <Icon name={icons.volume_x}/> } else { <Icon name={icons.volume_2}/> }
+    </button>
+  </div>
+}
