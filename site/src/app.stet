@@ -1,5 +1,6 @@
 // A bathtub on bedspring legs, which gravity walks down a street.
 import widgets/tabs
+import widgets/toasts
 import ./panels/budget { Budget }
 import ./panels/controls { Controls }
 import ./panels/ending { Ending }
@@ -22,5 +23,6 @@ view Page() {
     </header>
     <tabs.Panel id="streets" class="stage"><Stage/><Score/><Goal/><Ending/></tabs.Panel>
     <div class="deck"><Controls/><Footprints><Replay/></Footprints><Rhythm/><Budget/></div>
+    <toasts.ToastList/>
   </main>
 }

@@ -1,5 +1,6 @@
 // The small buttons at the end of the masthead.
 import icons { Icon }
+import ../link
 import ../sound
 
 pub view Tools() {
@@ -13,5 +14,6 @@ pub view Tools() {
     >
       if sound.is_muted { <Icon name={icons.volume_x}/> } else { <Icon name={icons.volume_2}/> }
     </button>
+    <button class="icon ghost" aria-label="Copy a link" title="Copy a link" on.click={link.share()}><Icon name={icons.link}/></button>
   </div>
 }
