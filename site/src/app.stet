@@ -1,6 +1,7 @@
 // A bathtub on bedspring legs, which gravity walks down a street.
 import widgets/tabs
 import widgets/toasts
+import ./commands
 import ./panels/budget { Budget }
 import ./panels/controls { Controls }
 import ./panels/ending { Ending }
@@ -13,7 +14,7 @@ import ./panels/tools { Tools }
 import ./scene/stage { Stage }
 
 view Page() {
-  <main>
+  <main on.keydown={commands.press(event)}>
     <header class="masthead">
       <hgroup>
         <h1>"The Bathtub Takes a Walk"</h1><p>"No motor, no steering. Just one shove."</p>

@@ -2,8 +2,11 @@
 import icons { Icon }
 import ../link
 import ../sound
+import ./help { Help }
 
 pub view Tools() {
+  var is_helping = false
+
   <div class="tools">
     <button
       class="icon ghost"
@@ -14,6 +17,17 @@ pub view Tools() {
     >
       if sound.is_muted { <Icon name={icons.volume_x}/> } else { <Icon name={icons.volume_2}/> }
     </button>
-    <button class="icon ghost" aria-label="Copy a link" title="Copy a link" on.click={link.share()}><Icon name={icons.link}/></button>
+    <button class="icon ghost" aria-label="Copy a link" title="Copy a link" on.click={link.share()}>
+      <Icon name={icons.link}/>
+    </button>
+    <button
+      class="icon ghost"
+      aria-label="How it walks"
+      title="How it walks"
+      on.click={@is_helping = true}
+    >
+      <Icon name={icons.circle_question_mark}/>
+    </button>
+    if @is_helping { <Help on.close={@is_helping = false}/> }
   </div>
 }

@@ -1,5 +1,5 @@
-import test_tabs
-import ../helpers { open_page }
+import test_tabs { css, wait }
+import ../helpers { open_page, score }
 
 with test_tabs
 
@@ -8,5 +8,22 @@ test "muting is remembered" {
   expect tab.attribute("Mute", "aria-pressed") == some("false")
   tab.click("Mute")
   tab.reload()
+  expect tab.attribute("Mute", "aria-pressed") == some("true")
+}
+
+test "the keys that the help lists work, even while a dial has the focus" {
+  tab = open_page()
+  tab.click("How it walks")
+  expect tab.texts(css("dl.shortcuts kbd kbd")) == ["G", "B", "P", "M"]
+  tab.click("Got it")
+
+  tab.press_in("Shove", "g")
+  wait(1s)
+  tab.press("p")
+  wait(1s)
+  expect score(tab)[0] == "2"
+  tab.press("b")
+  expect score(tab)[0] == "0"
+  tab.press("m")
   expect tab.attribute("Mute", "aria-pressed") == some("true")
 }

@@ -1,0 +1,2 @@
+.help { width: 33rem }
+strong { color: var(--gait) }

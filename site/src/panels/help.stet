@@ -1,0 +1,29 @@
+// How the toy works, for anyone who asks.
+import widgets/dialog
+import widgets/shortcuts
+import ../commands
+import ../rules/gait { Gait }
+
+pub view Help(on.close) {
+  <dialog.Dialog aria-label="How it walks" class="help" on.close={on.close()}>
+    <h2>"How it walks"</h2>
+    <p>
+      "Each landing squeezes a bedspring and swings the other leg out, as far as the angle that you set for the first. "
+      "The springs lose a little with every step, and the hill pays it back. Once you let go, it's out of your hands."
+    </p>
+    <p>
+      "A landing counts as a step only if it's on the other foot. The gait is named from the last four landings:"
+    </p>
+    <ul>
+      for gait in Gait.all {
+        <li><strong class="gait-{gait.name}">"{gait.title}. "</strong>{gait.meaning}</li>
+      }
+    </ul>
+    <p>
+      "Keep one gait for most of a street and reach the sea, and you win its stamp. "
+      "The walk is over if the middle of a boot lands in a drain or on a yellow curb."
+    </p>
+    <shortcuts.Sheet commands={commands.all}/>
+    <footer><button class="primary" on.click={on.close()}>"Got it"</button></footer>
+  </dialog.Dialog>
+}
