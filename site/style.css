@@ -5,9 +5,9 @@
 :root {
   --radius: 10px;
   --font-heading: "Iowan Old Style", "Palatino Linotype", Palatino, Georgia, "Liberation Serif", serif;
-  --paper: light-dark(#f7f1e5, #191b24);
-  --panel: light-dark(#fffdf8, #242733);
-  --edge: light-dark(#e3d9c5, #383c4d);
+  --paper: light-dark(#f7f1e5, #1a1917);
+  --panel: light-dark(#fffdf8, #25231f);
+  --edge: light-dark(#e3d9c5, #403c35);
   --left: #2f7fd6;
   --right: #e8533c;
 }
@@ -26,10 +26,10 @@ main {
 
 .masthead { display: flex; align-items: center; gap: 8px 18px }
 .masthead h1 { margin: 0; font-size: 1.45rem; font-style: italic; line-height: 1; white-space: nowrap }
-.masthead p { margin: 3px 0 0; color: var(--muted-foreground); font-size: 0.8rem }
+.masthead hgroup p { margin: 3px 0 0; color: var(--muted-foreground); font-size: 0.8rem }
 .tools { display: flex; gap: 2px }
 
-.stage { position: relative; flex: 1; min-height: 360px; max-height: 760px }
+.stage { position: relative; flex: 1; min-height: 305px; max-height: 760px }
 .stage canvas { position: absolute; inset: 0; width: 100%; height: 100%; border-radius: 16px; touch-action: pan-y pinch-zoom }
 .stage .grabbable { cursor: ew-resize }
 
@@ -49,3 +49,21 @@ main {
 .key { display: flex; flex-wrap: wrap; gap: 0 12px; margin: 0; padding: 0; color: var(--muted-foreground); font-size: 0.75rem; list-style: none }
 .key li { margin: 0 }
 .key li::before { content: ""; display: inline-block; width: 9px; height: 9px; margin-right: 4px; border-radius: 3px; background: var(--mark); box-shadow: 0 0 0 1px var(--edge) }
+
+@media (width < 1180px) {
+  .masthead { flex-wrap: wrap; justify-content: space-between }
+}
+
+@media (width < 1000px) {
+  .deck { grid-template-columns: repeat(2, minmax(0, 1fr)) }
+}
+
+/* On a phone the goal comes out of the picture, and the dials stay close beneath it. */
+@media (width < 700px) {
+  main { gap: 8px; padding: 8px 10px 14px }
+  .masthead { gap: 4px 0 }
+  .masthead h1 { font-size: 1.2rem }
+  .stage { display: grid; flex: none; min-height: 0; max-height: none }
+  .stage canvas { position: static; grid-area: 1 / 1; height: 330px }
+  .deck { display: flex; flex-direction: column; gap: 8px }
+}

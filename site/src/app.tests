@@ -1,5 +1,5 @@
-import test_tabs { wait }
-import ./helpers { dials, open_page, score, set_dials }
+import test_tabs { css, open_blank_tab, wait }
+import ./helpers { dials, ending, open_page, score, set_dials }
 
 with test_tabs
 
@@ -43,4 +43,24 @@ test "going again starts from the top, and carrying it back stops it" {
   tab.click("Carry it back")
   wait(1s)
   expect score(tab) == ["0", "—", "0.0 m"]
+}
+
+test "on a phone it all fits, and the ending doesn't move the dials" {
+  tab = open_blank_tab()
+  tab.resize(360, 740)
+  tab.visit("/?street=last_drop&angle=100&stiffness=60")
+  tab.set_frame_rate(10)
+  wait(200ms)
+  chosen = tab.bounding_box(css("#street-last_drop"))
+  expect chosen.x + chosen.width <= 360.0
+  before = tab.bounding_box("Shove")
+  tab.click("Let go")
+  wait(3s)
+  expect ending(tab)[0] == "It fell on its nose."
+  expect tab.bounding_box("Shove") == before and not tab.overflows_horizontally(css("html"))
+}
+
+test "it survives being poked at random" {
+  set_time_limit(120s)
+  open_page().run_random_steps(60)
 }

@@ -8,3 +8,8 @@
 footer { display: flex; gap: 8px; margin: 0; padding: 0; border: 0 }
 footer button { height: 2.75rem }
 .go { flex: 1; font-size: 1.1rem; font-weight: 700 }
+
+@media (700px <= width < 1000px) {
+  .controls { display: grid; grid-area: auto / span 2; grid-template-columns: repeat(3, 1fr); gap: 8px 20px }
+  footer { grid-column: span 3 }
+}

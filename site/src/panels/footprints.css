@@ -1,6 +1,7 @@
 .footprints { grid-column: span 2; display: grid; gap: 3px; align-content: start }
 .left { --mark: var(--left) }
 .right { --mark: var(--right) }
+.key .hollow::before { border: 2px solid var(--right); background: #fff; box-sizing: border-box }
 .faded { --mark: #9a948a }
 .curb { --mark: #f0b21d }
 .drain { --mark: #141826 }

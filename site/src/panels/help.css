@@ -1,2 +1,3 @@
 .help { width: 33rem }
 strong { color: var(--gait) }
+p, ul { margin-block: 0.6rem }

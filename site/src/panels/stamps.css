@@ -12,3 +12,14 @@
 .goal li { margin: 0 }
 .stamp { display: flex; align-items: center; gap: 4px; padding: 2px 10px; border: 1.5px dashed var(--gait); border-radius: 999px; color: var(--gait); font-weight: 700 }
 .stamp.won { border-style: solid; background: var(--gait); color: var(--panel) }
+
+@media (width < 1180px) {
+  .streets { flex-basis: 100%; order: 1 }
+}
+
+@media (width < 700px) {
+  .goal { position: static; display: flex; align-items: center; justify-content: space-between; gap: 8px; max-width: none; padding: 8px 2px 0; background: none; font-size: 0.8rem }
+  .goal p { margin: 0 }
+  .goal strong { display: none }
+  .stamp { padding-inline: 8px }
+}

@@ -13,6 +13,14 @@ pub table hint(gait: Gait) -> Str {
 }
 
 pub view StreetTabs() {
+  // On a phone the row scrolls, and a link or a button may choose a street that's out of sight.
+  task show_chosen {
+    restart on game.place
+
+    await next_draw()
+    Window.scroll_into_view("street-{game.place.name}")
+  }
+
   <tabs.Tabs
     id="streets"
     class="streets"
@@ -23,7 +31,7 @@ pub view StreetTabs() {
   >
     view label(place) {
       won = album.prized.count(gait => game.album.find(place, gait) is not none)
-      <span class="street-name">{place.title}</span>
+      <span id="street-{place.name}" class="street-name">{place.title}</span>
       <span class="pips" role="img" aria-label="{won} of 3 stamps">
         for gait in album.prized {
           <i class="gait-{gait.name}" class.won={game.album.find(place, gait) is not none}></i>

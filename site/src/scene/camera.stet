@@ -16,7 +16,9 @@ pub data Camera { focus: Vector, width: F64, height: F64 }
 // It follows the slope and not the tub's height, so that each bounce shows.
 pub fn Camera.new(street: Street, x: F64, width: F64, height: F64) -> Camera {
   along = x.clamp(0.0, street.length + 2.6)
-  Camera { focus: Vector { x: along, y: -street.slope * along }, width, height }
+
+  // It stops at the harbor, unless the tub is about to float out of the picture.
+  Camera { focus: Vector { x: max(along, x - 1.7), y: -street.slope * along }, width, height }
 }
 
 pub fn Camera.scale(self) -> F64 { min(@width / least_width, @height / least_height) }

@@ -12,8 +12,8 @@ pub const half_depth = 0.24
 const slipway_length = 8.0
 const abyss = 12.0
 
-pub const drain_color = "#141826"
-pub const curb_color = "#ffc93c"
+const drain_color = "#141826"
+const curb_color = "#ffc93c"
 
 pub fn draw(pen: Pen, camera: Camera, street: Street, clock: F64) {
   draw_hill(pen, camera, street)
@@ -69,7 +69,8 @@ fn draw_slabs(pen: Pen, camera: Camera, street: Street) {
     x = F64(meter)
     if x > stretch.to { break }
     line(pen, [over(street, x, half_depth), over(street, x, -half_depth)], "#d3c6af", 0.018)
-    if meter > 0 and meter % 2 == 0 {
+    is_clear = street.drains.all(drain => (drain.middle() - x).abs() > 0.4)
+    if meter > 0 and meter % 2 == 0 and is_clear {
       ink.write(pen, "{meter} m", over(street, x, -half_depth - 0.3), 0.14, "#f4ead8")
     }
   }
