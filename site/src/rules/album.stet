@@ -31,7 +31,18 @@ pub fn Album.find(self, place: Place, gait: Gait) -> Stamp? {
 
 // Returns true if the walk won a stamp that the album didn't have.
 pub fn Album.award(edit self, place: Place, walk: Walk) -> Bool {
-  claim if result { walk.ending == :arrived } else { identical(self, old self) }
+  claim result
+    == (walk.ending == :arrived
+      and walk.gait() is some(gait)
+      and gait != :stagger
+      and old @find(place, gait) is none)
+  claim if result {
+    walk.gait() is some(gait)
+      and @stamps == old @stamps + [Stamp { place, gait, setup: walk.setup() }]
+  } else {
+    identical(self, old self)
+  }
+
   claim every stamp in old @stamps { @stamps.has(stamp) }
 
   if walk.ending != :arrived { return false }

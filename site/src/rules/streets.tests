@@ -1,4 +1,5 @@
 import ./gait { Gait }
+import ./motion
 import ./setup { Setup }
 import ./walk { Walk }
 
@@ -35,4 +36,25 @@ test "every street can be walked to its end in every gait" (place: Place) {
 
 test "the opening setup walks the first street, and no other" (place: Place) {
   expect (Walk(place.street(), setup.opening).ending == :arrived) == (place == :lather)
+}
+
+test "any setup on any street comes to an honest end" (place: Place, setup: Setup) {
+  street = place.street()
+  walk = Walk(street, setup)
+  expect walk.ended < 20_000 and walk.ended < walk.crashed < walk.duration()
+  expect walk.contacts.all(contact => street.hazard_at(contact.x) is none)
+  if walk.ending == :arrived {
+    expect motion.is_afloat(street, walk.tub_at(walk.duration()).body.hip.x)
+  }
+}
+
+// This does its own sums, in case the ones that the proofs share with the code are wrong.
+test "the tub's speed is always paid for by its shove and its drop" (place: Place, setup: Setup) {
+  walk = Walk(place.street(), setup)
+  shove = F64(setup.shove) / 10.0
+  for time in 0..Int(walk.duration()) by 10 {
+    body = walk.tub_at(time).body
+    (across, up) = (body.velocity.x, body.velocity.y)
+    expect across * across + up * up <= shove * shove + 2.0 * 9.81 * (1.0 - body.hip.y) + 1e-9
+  }
 }

@@ -126,6 +126,8 @@ pub fn Walk.setup(self) -> Setup { @film.setup }
 pub fn Walk.duration(self) -> Time { @film.duration() }
 
 pub fn Walk.tub_at(self, time: Int) -> read Tub {
+  claim result.setup == @setup()
+
   @film.frames[(time / tick_ms).clamp(0, @film.frames.size - 1)]
 }
 
