@@ -22,9 +22,18 @@ test "short steps on soft springs fall forward, and long steps fall backward" {
   expect on_plain(270, 200, 4).ending == :fell_backward
 }
 
-test "with no hill to pay for it, no shove takes the tub far" (setup: Setup) {
-  walk = Walk(Street { slope: 0.0, length: 16.0 }, setup)
-  expect walk.ending != :arrived and contacts.count_steps(walk.contacts) < 12
+const flat = Street { slope: 0.0, length: 16.0 }
+
+test "with no hill to pay for it, no shove takes the tub to the end" (setup: Setup) {
+  expect Walk(flat, setup).ending != :arrived
+}
+
+// It starts on a straight leg, so even here it has a few centimeters of height to spend.
+test "on the flat the tub coasts in ever shorter steps, until it can't go on" {
+  walk = Walk(flat, Setup { angle: 160, stiffness: 100, shove: 4 })
+  xs = walk.contacts.map(contact => contact.x)
+  expect contacts.count_steps(walk.contacts) == 12
+  for at in 6..xs.size { expect xs[at] - xs[at - 1] < xs[at - 1] - xs[at - 2] }
 }
 
 test "the tub can't see a drain coming, and its walk ends with the boot that goes in" {
