@@ -75,6 +75,5 @@ All of it is in `site/src`.
 | `panels/` | The dials, the charts and the cards around it |
 | `sound.stet`, `link.stet`, `commands.stet` | The noises, the address and the keys |
 
-It uses Stet's look, icons, tabs, dialog, toasts and shortcuts. It leaves out extra/zoomable, since
-the camera follows the tub and a drag in the picture turns a dial, and widgets/tooltips, since the
-few hints are the browser's own titles, which also suit the map's many small marks. It has no table.
+It uses Stet's look, icons, tabs, dialog, toasts, tooltips and shortcuts. It leaves out extra/zoomable,
+since the camera follows the tub and a drag in the picture turns a dial.

@@ -1,6 +1,7 @@
 // A bathtub on bedspring legs, which gravity walks down a street.
 import widgets/tabs
 import widgets/toasts
+import widgets/tooltips
 import ./commands
 import ./panels/budget { Budget }
 import ./panels/controls { Controls }
@@ -25,5 +26,6 @@ view Page() {
     <tabs.Panel id="streets" class="stage"><Stage/><Score/><Goal/><Ending/></tabs.Panel>
     <div class="deck"><Controls/><Footprints><Replay/></Footprints><Rhythm/><Budget/></div>
     <toasts.ToastList/>
+    <tooltips.Tooltips/>
   </main>
 }

@@ -32,7 +32,7 @@ pub view Footprints(children: view()) {
       for i, spell in game.trail.spells key i {
         <span
           class="spell gait-{spell.gait.name}"
-          title={spell.gait.title}
+          data-tip={spell.gait.title}
           style.left="{across(spell.from)}%"
           style.width="{across(spell.to) - across(spell.from)}%"
         >
@@ -72,12 +72,14 @@ view Marks(trail: Trail) {
     <i
       class="print {print.foot.name}"
       class.hop={print.is_hop}
-      title={describe(print)}
+      data-tip={describe(print)}
       style.left="{across(print.x)}%"
     ></i>
   }
   if trail.mishap is some(x) {
-    <b class="mishap" title="It went wrong at {x.to_fixed(2)} m" style.left="{across(x)}%">"×"</b>
+    <b class="mishap" data-tip="It went wrong at {x.to_fixed(2)} m" style.left="{across(x)}%">
+      "×"
+    </b>
   }
 }
 

@@ -29,7 +29,7 @@ pub view Replay() {
         <button
           class="small"
           aria-label={speed.title}
-          title={speed.title}
+          data-tip={speed.title}
           aria-pressed={game.speed == speed}
           on.click={game.set_speed(speed)}
         >

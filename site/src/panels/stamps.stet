@@ -51,14 +51,14 @@ pub view Goal() {
             <button
               class="plain stamp won"
               aria-label="Watch your {gait.name} again"
-              title="Watch it again"
+              data-tip="Watch it again"
               on.click={game.watch_again(stamp)}
             >
               <Icon name={icons.check}/>
               {gait.title}
             </button>
           } else {
-            <span class="stamp" title={hint(gait)}>{gait.title}</span>
+            <span class="stamp" data-tip={hint(gait)}>{gait.title}</span>
           }
         </li>
       }

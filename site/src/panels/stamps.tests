@@ -73,3 +73,10 @@ test "a damaged album starts empty" {
   tab.reload()
   expect won(tab).is_empty() and tab.is_visible("Let go")
 }
+
+test "pointing at a missing stamp gives a hint" {
+  tab = open_page()
+  tab.hover(css(".stamp", text: "Gallop"))
+  wait(500ms)
+  expect tab.is_visible("Try short strides on stiff springs.")
+}

@@ -11,19 +11,24 @@ pub view Tools() {
     <button
       class="icon ghost"
       aria-label="Mute"
-      title="Mute"
+      data-tip="Mute"
       aria-pressed={sound.is_muted}
       on.click={sound.mute_or_unmute()}
     >
       if sound.is_muted { <Icon name={icons.volume_x}/> } else { <Icon name={icons.volume_2}/> }
     </button>
-    <button class="icon ghost" aria-label="Copy a link" title="Copy a link" on.click={link.share()}>
+    <button
+      class="icon ghost"
+      aria-label="Copy a link"
+      data-tip="Copy a link"
+      on.click={link.share()}
+    >
       <Icon name={icons.link}/>
     </button>
     <button
       class="icon ghost"
       aria-label="How it walks"
-      title="How it walks"
+      data-tip="How it walks"
       on.click={@is_helping = true}
     >
       <Icon name={icons.circle_question_mark}/>
