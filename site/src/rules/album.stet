@@ -35,7 +35,7 @@ pub fn Album.award(edit self, place: Place, walk: Walk) -> Bool {
     == (walk.ending == :arrived
       and walk.gait() is some(gait)
       and gait != :stagger
-      and old @find(place, gait) is none)
+      and not (any stamp in old @stamps { stamp.place == place and stamp.gait == gait }))
   claim if result {
     walk.gait() is some(gait)
       and @stamps == old @stamps + [Stamp { place, gait, setup: walk.setup() }]

@@ -38,7 +38,7 @@ pub fn gait_at(contacts: [Contact], at: Size) -> Gait? {
   }
 
   // Steps that all take as long are never a limp.
-  claim if result == some(:limp) { pace(contacts, at) != pace(contacts, at - 1) }
+  claim if result == some(:limp) { took(contacts, at) != took(contacts, at - 1) }
 
   if at < first_named { return none }
   recent = [at - 3, at - 2, at - 1, at]
@@ -56,6 +56,12 @@ pub fn gait_at(contacts: [Contact], at: Size) -> Gait? {
 
 fn is_much_slower(pace: Int, other: Int) -> Bool { pace * 100 > other * 115 }
 
+spec fn took(contacts: [Contact], at: Int) -> Int {
+  require 0 < at < contacts.size
+
+  (contacts[at].landed - contacts[at - 1].landed).abs()
+}
+
 // The names as a watcher would define them, to hold `gait_at` to.
 spec fn described(contacts: [Contact], at: Int) -> Gait {
   require first_named <= at < contacts.size
@@ -72,7 +78,7 @@ spec fn described(contacts: [Contact], at: Int) -> Gait {
     every i in at - 3..=at {
       every j in at - 3..=at {
         if contacts[i].foot == contacts[slow].foot and contacts[j].foot != contacts[slow].foot {
-          100 * pace(contacts, i) > 115 * pace(contacts, j)
+          100 * took(contacts, i) > 115 * took(contacts, j)
         }
       }
     }
@@ -80,7 +86,7 @@ spec fn described(contacts: [Contact], at: Int) -> Gait {
 
   // No step takes more than half as long again as another.
   is_even = every i in at - 3..=at {
-    every j in at - 3..=at { 2 * pace(contacts, i) <= 3 * pace(contacts, j) }
+    every j in at - 3..=at { 2 * took(contacts, i) <= 3 * took(contacts, j) }
   }
 
   if alternates and flies_twice {
