@@ -64,3 +64,11 @@ test "it survives being poked at random" {
   set_time_limit(120s)
   open_page().run_random_steps(60)
 }
+
+// The boot goes in at 11.2 m, and the hip is a leg's reach of 0.3 m behind it.
+test "neither the boot in the drain nor the skid that follows adds to the score" {
+  tab = open_page("/?street=loofah")
+  tab.click("Let go")
+  wait(9s)
+  expect score(tab) == ["13", "Stroll", "10.9 m"]
+}

@@ -47,3 +47,18 @@ test "it's never shown to have more than it was given, and the springs take thei
 
   expect has_sprung
 }
+
+test "what it has is its motion and its springs together" {
+  tab = open_page()
+  tab.click("Let go")
+  wait(1s)
+  tab.click("Pause")
+
+  // It's in the middle of a stride, on a squeezed spring.
+  (received, kept) = (F64(figures(tab)[0]), F64(figures(tab)[1]))
+  (moving, stored) = (
+    share_of_bar(tab, "motion").to_float() else 0.0,
+    share_of_bar(tab, "springs").to_float() else 0.0,
+  )
+  expect stored >= 0.03 and (kept / max(received, 600.0)).is_near(moving + stored, 0.012)
+}

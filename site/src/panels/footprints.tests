@@ -43,3 +43,10 @@ test "a hop leaves a print, but isn't counted as a step" {
   (prints, hops) = (tab.count(css(".now .print")), tab.count(css(".now .hop")))
   expect (prints, hops) == (25, 4) and score(tab)[0] == "20"
 }
+
+test "the map has each crossing, with a curb on both sides" {
+  tab = open_page("/?street=tepid")
+  expect places(tab, ".patch.curb", 14.0) == ["3.4", "6.0"]
+  expect places(tab, ".patch.road", 14.0) == ["4.7"]
+  expect places(tab, ".patch.drain", 14.0) == ["8.7", "11.5"]
+}

@@ -49,3 +49,10 @@ test "a tub that arrives floats, with its bottom under the water" {
   expect r < 110 and b > 190
   expect color_near_tub(tab, 1.4, -0.1) == (255, 253, 247)
 }
+
+test "a curb is drawn in yellow where a boot would catch on it" {
+  tab = open_page("/?street=loofah")
+  wait(200ms)
+  expect color_near_tub(tab, 4.35, -0.87) == (255, 201, 60)
+  expect color_near_tub(tab, 4.2, -0.84) != (255, 201, 60)
+}
