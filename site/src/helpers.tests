@@ -1,9 +1,18 @@
-import test_tabs { BrowserTab, css, open_tab }
+import test_tabs { BrowserTab, css, open_tab, wait }
 
 // A low frame rate keeps a whole walk quick to play.
 pub fn open_page(address: Str = "/") -> BrowserTab {
   tab = open_tab(address)
   tab.set_frame_rate(10)
+  tab
+}
+
+// Plays a walk of up to eight seconds to its end.
+pub fn play_through(street: Str, angle: Int, stiffness: Int, shove: Int) -> BrowserTab {
+  tab = open_page("/?street={street}&angle={angle}&stiffness={stiffness}&shove={shove}")
+  tab.click("Fast forward")
+  tab.click("Let go")
+  wait(4s)
   tab
 }
 

@@ -1,5 +1,5 @@
 import test_tabs { BrowserTab, css, wait }
-import ../helpers { choose_street, open_page, score, set_dials }
+import ../helpers { choose_street, open_page, play_through, score, set_dials }
 
 with test_tabs
 
@@ -42,6 +42,12 @@ test "a hop leaves a print, but isn't counted as a step" {
   wait(12s)
   (prints, hops) = (tab.count(css(".now .print")), tab.count(css(".now .hop")))
   expect (prints, hops) == (25, 4) and score(tab)[0] == "20"
+}
+
+test "both prints of a jump, and the next one, are drawn as hops" {
+  tab = play_through("loofah", 155, 195, 30)
+  expect tab.count(css(".now .print")) == 14
+  expect places(tab, ".now .hop", 14.0).sorted() == ["4.0", "4.5", "5.9"]
 }
 
 test "the map has each crossing, with a curb on both sides" {

@@ -1,0 +1,37 @@
+import test_tabs { BrowserTab, css }
+import ../helpers { ending, play_through, score }
+
+with test_tabs
+
+fn stamps(tab: BrowserTab) -> List<Text> { tab.texts(css(".stamp.won")) }
+
+// They land at 1.480 s, after a right.
+test "a jump on both boots isn't walking, and wins no stamp" {
+  tab = play_through("loofah", 155, 195, 30)
+  expect score(tab)[..2] == ["10", "Stagger"] and stamps(tab).is_empty()
+  expect ending(tab)[..2] == ["It staggered to the sea!", "That took 10 steps and 5.0 seconds."]
+}
+
+// They land at 2.664 s.
+test "a jump after a left isn't walking either" {
+  tab = play_through("steam", 140, 150, 26)
+  expect score(tab)[..2] == ["11", "Stagger"] and stamps(tab).is_empty()
+}
+
+// They land at 0.772 s.
+test "four landings with a jump among them are a stagger" {
+  tab = play_through("lather", 225, 190, 14)
+  expect ending(tab)[0] == "It toppled backward." and score(tab)[..2] == ["3", "Stagger"]
+}
+
+// They land at 1.446 s, the right one on the curb.
+test "a boot that lands as the other is caught isn't a step" {
+  tab = play_through("tepid", 160, 175, 27)
+  expect ending(tab)[0] == "It tripped on the curb." and score(tab)[0] == "3"
+}
+
+// The right lands at 0.754 s, and the left at 0.756 s.
+test "landings 2 ms apart are separate" {
+  tab = play_through("lather", 240, 160, 20)
+  expect ending(tab)[0] == "Down the drain." and score(tab)[..2] == ["7", "Limp"]
+}
