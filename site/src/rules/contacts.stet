@@ -16,13 +16,27 @@ pub fn Contact.is_down_at(self, time: Time) -> Bool {
 // foot that the tub starts on, so it isn't one.
 pub fn is_step(contacts: [Contact], at: Size) -> Bool {
   require at < contacts.size
+  claim result
+    == (at > 0
+      and contacts[at].foot != contacts[at - 1].foot
+      and has_its_moment(contacts, at)
+      and has_its_moment(contacts, at - 1))
 
   at > 0 and contacts[at].foot != contacts[at - 1].foot
 }
 
+// No other boot came down at the same time as this one.
+pub spec fn has_its_moment(contacts: [Contact], at: Int) -> Bool {
+  require 0 <= at < contacts.size
+
+  every other in 0..contacts.size { other == at or contacts[other].landed != contacts[at].landed }
+}
+
 pub fn count_steps(contacts: [Contact]) -> Int {
-  claim result == range_list(0, contacts.size)
-    .count(at => at > 0 and contacts[at].foot != contacts[at - 1].foot)
+  claim result == range_list(0, contacts.size).count(at => is_step(contacts, at))
+
+  // A tub that only ever jumps on both boots takes no steps.
+  claim if every at in 1..contacts.size { not has_its_moment(contacts, at) } { result == 0 }
 
   // However much one foot hops, it can't run up the count without the other.
   claim result <= 2 * contacts.count(contact => contact.foot == :left)

@@ -1,6 +1,6 @@
 // The gait is named from the recorded contacts. Nothing here can see the dials or the tub.
 import json { Json }
-import ./contacts { Contact, follows_flight, is_step }
+import ./contacts { Contact, follows_flight, has_its_moment, is_step }
 
 pub table Gait | title: Str | meaning: Str {
   stroll       | "Stroll"   | "Even steps, with a boot always on the ground."
@@ -28,9 +28,11 @@ pub fn gait_at(contacts: [Contact], at: Size) -> Gait? {
   claim (result is none) == (at < first_named)
   claim if at >= first_named { result == some(described(contacts, at)) }
 
-  // A tub that hops on one foot is never said to walk, and one that stays down never gallops.
+  // A tub that hops or jumps is never said to walk, and one that stays down never gallops.
   claim if result is some(gait) and gait != :stagger {
-    every i in at - 3..=at { contacts[i].foot != contacts[i - 1].foot }
+    every i in at - 3..=at {
+      contacts[i].foot != contacts[i - 1].foot and has_its_moment(contacts, i)
+    }
   }
 
   claim if result == some(:gallop) {
@@ -66,7 +68,7 @@ spec fn took(contacts: [Contact], at: Int) -> Int {
 spec fn described(contacts: [Contact], at: Int) -> Gait {
   require first_named <= at < contacts.size
 
-  alternates = every i in at - 3..=at { contacts[i].foot != contacts[i - 1].foot }
+  alternates = every i in at - 3..=at { is_step(contacts, i) }
   flies_twice = any i in at - 3..=at {
     any j in at - 3..i { follows_flight(contacts, i) and follows_flight(contacts, j) }
   }

@@ -1,4 +1,4 @@
-import ./contacts { Foot }
+import ./contacts { Foot, count_steps }
 
 // An opening half step, and then alternate landings that are `paces` apart. Each boot lifts
 // `overlap` after the next one lands.
@@ -51,4 +51,30 @@ test "a walk takes the name that most of its landings have" {
   expect prevailing([]) is none
   expect prevailing([:gallop, :limp, :limp]) == some(:limp)
   expect prevailing([:gallop, :gallop, :limp, :limp]) == some(:stagger)
+}
+
+// A quarter of the landings come at the same time as the one before.
+type Beats = Int where 0 <= it <= 3
+data Landing { is_hop: Bool, beats: Beats, stays: Beats }
+type Landings = List<Landing> where it.size <= 30
+
+// Boots that land together are listed left first, as a walk lists them.
+fn record_of(landings: [Landing], first: Foot) -> List<Contact> {
+  var record = List<Contact>(), foot = first, time = 0
+  for landing in landings {
+    record.push(Contact { foot, x: 0.0, landed: time, lifted: time + 100 + 200 * landing.stays })
+    if landing.beats == 0 or not landing.is_hop {
+      foot = if foot == :left { :right } else { :left }
+    }
+
+    time += [0, 400, 420, 500][landing.beats]
+  }
+
+  record.sorted_by(contact => (contact.landed, Int(contact.foot)))
+}
+
+test "swapping left for right changes neither the count nor the gaits" (landings: Landings) {
+  (record, swapped) = (record_of(landings, :left), record_of(landings, :right))
+  expect count_steps(record) == count_steps(swapped)
+  expect gaits(record) == gaits(swapped)
 }

@@ -95,3 +95,64 @@ test "the record has a boot down just when the film does" (setup: Setup) {
     }
   }
 }
+
+// The boots that came down in this tick, going by the film and not the record.
+fn came_down(walk: Walk, time: Int) -> List<(Foot, F64)> {
+  var found = List<(Foot, F64)>()
+  for foot in Foot.all {
+    if walk.tub_at(time - tick_ms).body.leg(foot) is :planted(_, _) { continue }
+    if walk.tub_at(time).body.leg(foot) is :planted(boot, _) { found.push((foot, boot.x)) }
+  }
+
+  found
+}
+
+// The steps and the footprints that someone watching the legs would count.
+fn watched(street: Street, walk: Walk) -> (Int, Int) {
+  var steps = 0, prints = 1, last_alone: Foot? = :left
+  for time in tick_ms..=Int(walk.ended) by tick_ms {
+    boots = came_down(walk, time)
+    if boots.is_empty() { continue }
+    clear = boots.count(boot => street.hazard_at(boot.1) is none)
+    alone: Foot? = if boots.size == 1 { boots[0].0 } else { none }
+    if clear == 1 and alone is some(foot) and last_alone is some(last) and foot != last {
+      steps += 1
+    }
+
+    prints += clear
+    last_alone = alone
+  }
+
+  (steps, prints)
+}
+
+fn recorded(walk: Walk) -> (Int, Int) { (contacts.count_steps(walk.contacts), walk.contacts.size) }
+
+test "the record has the steps and footprints that a watcher sees" (setup: Setup) {
+  walk = Walk(rough, setup)
+  expect recorded(walk) == watched(rough, walk)
+}
+
+// Few setups jump, so this looks through those with the stiffest springs for ones that do.
+test "a jump is counted as a watcher would, with a drain under neither boot, either or both" {
+  var jumps = 0
+  for angle in 100..=270 by 10 {
+    for shove in 2..=32 by 3 {
+      setup = Setup { angle, stiffness: 220, shove }
+      clear = Walk(plain, setup)
+      for time in tick_ms..=Int(clear.ended) by tick_ms {
+        [(_, left), (_, right)] = came_down(clear, time) else continue
+        jumps += 1
+        spots: List<List<F64>> = [[], [left], [right], [left, right]]
+        for under in spots {
+          street = Street { ..plain, drains: under.map(x => Stretch { from: x, to: x + 1e-9 }) }
+          walk = Walk(street, setup)
+          expect under.is_empty() or walk.ended == time
+          expect recorded(walk) == watched(street, walk)
+        }
+      }
+    }
+  }
+
+  expect jumps >= 10
+}
