@@ -27,25 +27,35 @@ and the sprawl of the legs after a fall are only drawn, and have no part in the 
 Where the brief was silent:
 
 - The first leg angle is also how far every later swing goes.
-- A boot is caught if the point under its ankle lands in a drain or on a curbstone, and that landing
-  isn't a step. A boot in mid-swing catches on nothing.
-- The gait is read from the last four landings, from the fifth landing on. If they alternate, it's a
-  **gallop** when at least two came after a flight. With no flight, it's a **limp** when each step by
+- A landing is a step only if it's by one boot alone, and the landing before it was by the other boot
+  alone. So when both land together, neither is a step, and nor is the next landing. Together means
+  at the same recorded time: landings 2 ms apart are separate.
+- Boots that land together each leave a footprint and a bar in the contacts chart, and are two of the
+  landings that gaits are read from. The map draws every footprint that isn't a step as a hop, but for
+  the starting one.
+- A boot is caught if the point under its ankle lands in a drain or on a curbstone. That landing isn't
+  a step, leaves no footprint or bar, and has no part in the gait. If the other boot lands clear at
+  the same time, it's a landing like any other, but not a step. A boot in mid-swing catches on nothing.
+- The gait is read from the last four landings, from the fifth landing on. If all four are steps, it's
+  a **gallop** when at least two came after a flight. With no flight, it's a **limp** when each step by
   one foot takes over 15% longer than each by the other, and otherwise a **stroll** when no step takes
   over half as long again as another. Anything else is a **stagger**, which wins no stamp.
 - A whole walk takes the name that more than half of its named landings have.
+- A stamp stays in the album, even if the walk that won it wouldn't win it today.
 - Turning a dial during a walk carries the tub back to the top.
 
 ## The rules, and how they're kept
 
 **Steps are counted only when the feet land alternately.** It's proved that the count is the number
-of landings that follow a landing by the other foot, and that it's never more than twice either
-foot's contacts, so hopping can't run it up (`rules/contacts.stet`).
+of recorded landings by one boot alone that follow one by the other boot alone. It's never more than
+twice either foot's contacts, so hopping can't run it up, and a tub that only jumps on both boots scores
+nothing (`rules/contacts.stet`).
 
 **The gait is named from the recorded contacts.** The code that names it is given nothing else. It's
-proved to give the names defined above for any record, never to call a hop anything but a stagger,
-and never to find a gallop without a flight (`rules/gait.stet`). That the record matches what the
-legs did is only tested.
+proved to give the names defined above for any record, never to call a hop or a jump anything but a
+stagger, and never to find a gallop without a flight (`rules/gait.stet`). It's also proved that
+swapping left for right in a record changes neither its count nor the gait at any landing. That the
+record matches what the legs did, also when one boot of a jump is caught, is only tested.
 
 **The tub never gains energy beyond its first shove and the height it has lost.** This is checked on
 every tick: a move that would gain any energy is refused, and the tub stops dead instead. It's proved

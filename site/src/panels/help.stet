@@ -12,7 +12,11 @@ pub view Help(on.close) {
       "The springs lose a little with every step, and the hill pays it back. Once you let go, it's out of your hands."
     </p>
     <p>
-      "A landing counts as a step only if it's on the other foot. The gait is named from the last four landings:"
+      "A landing counts as a step only if it's by one boot alone, and the landing before it was by the other boot alone. "
+      "So when both land together, neither is a step, and nor is the next landing."
+    </p>
+    <p>
+      "The gait is named from the last four landings, and is a stagger if any of them isn't a step:"
     </p>
     <ul>
       for gait in Gait.all {

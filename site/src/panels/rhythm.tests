@@ -1,5 +1,5 @@
 import test_tabs { BrowserTab, css, wait }
-import ../helpers { open_page, set_dials }
+import ../helpers { open_page, play_through, set_dials }
 
 with test_tabs
 
@@ -34,4 +34,10 @@ test "a gallop shows its flights between the contacts" {
   expect bars(tab, ".chart .flight") == ["9-11", "14-15"]
   wait(1s)
   expect tab.texts(css(".rhythm strong")) == ["Gallop."]
+}
+
+// The walk ends at 1.882 s. Both boots land at 772 ms, and lift at 1040 and 870 ms.
+test "each boot of a jump has its bar" {
+  tab = play_through("lather", 225, 190, 14)
+  expect bars(tab, ".chart .left")[1] == "8-10" and bars(tab, ".chart .right")[1] == "8-9"
 }

@@ -8,14 +8,15 @@ fn stamps(tab: BrowserTab) -> List<Text> { tab.texts(css(".stamp.won")) }
 // They land at 1.480 s, after a right.
 test "a jump on both boots isn't walking, and wins no stamp" {
   tab = play_through("loofah", 155, 195, 30)
-  expect score(tab)[..2] == ["10", "Stagger"] and stamps(tab).is_empty()
+  expect score(tab)[0] == "10" and stamps(tab).is_empty()
   expect ending(tab)[..2] == ["It staggered to the sea!", "That took 10 steps and 5.0 seconds."]
 }
 
 // They land at 2.664 s.
 test "a jump after a left isn't walking either" {
   tab = play_through("steam", 140, 150, 26)
-  expect score(tab)[..2] == ["11", "Stagger"] and stamps(tab).is_empty()
+  expect score(tab)[0] == "11" and stamps(tab).is_empty()
+  expect ending(tab)[0] == "It staggered to the sea!"
 }
 
 // They land at 0.772 s.
@@ -28,6 +29,13 @@ test "four landings with a jump among them are a stagger" {
 test "a boot that lands as the other is caught isn't a step" {
   tab = play_through("tepid", 160, 175, 27)
   expect ending(tab)[0] == "It tripped on the curb." and score(tab)[0] == "3"
+}
+
+// They land at 5.014 s, the left one on the curb, after a gallop.
+test "the clear boot of a jump is a landing, whichever one is caught" {
+  tab = play_through("last_drop", 135, 210, 20)
+  expect ending(tab)[0] == "It tripped on the curb." and ending(tab)[1].starts_with("The left boot")
+  expect score(tab)[..2] == ["12", "Stagger"] and tab.count(css(".now .print")) == 15
 }
 
 // The right lands at 0.754 s, and the left at 0.756 s.

@@ -67,6 +67,17 @@ test "two tabs that win at once keep both stamps" {
   expect won(first) == ["Stroll", "Limp"] and won(second) == ["Stroll", "Limp"]
 }
 
+// This walk has a jump in it.
+test "a stamp stays, even if its walk wouldn't win it today" {
+  tab = open_page("/?street=loofah")
+  stamp = `{"place":"loofah","gait":"gallop","setup":{"angle":155,"stiffness":195,"shove":30}}`
+  tab.store(:local, "album", `{"stamps":[` + stamp + "]}")
+  tab.reload()
+  tab.click("Watch your gallop again")
+  wait(7s)
+  expect ending(tab)[0] == "It staggered to the sea!" and won(tab) == ["Gallop"]
+}
+
 test "a damaged album starts empty" {
   tab = open_page()
   tab.store(:local, "album", `{"stamps":[{"place":"atlantis"}]}`)

@@ -27,3 +27,12 @@ test "the keys that the help lists work, even while a dial has the focus" {
   tab.press("m")
   expect tab.attribute("Mute", "aria-pressed") == some("true")
 }
+
+test "the help says what happens when both boots land together" {
+  tab = open_page()
+  tab.click("How it walks")
+  expect tab.has_text(
+    css(".help"),
+    "when both land together, neither is a step, and nor is the next landing.",
+  )
+}

@@ -5,15 +5,24 @@ pub type Foot = left | right
 // Milliseconds since the tub was let go.
 pub type Time = Int where 0 <= it <= 3_600_000
 
-// `lifted` is none for a boot that was still down when the walk ended.
-pub data Contact { foot: Foot, x: F64, landed: Time, lifted: Time? = none }
+pub data Contact {
+  foot: Foot,
+  x: F64,
+  landed: Time,
+
+  // This is none for a boot that was still down when the walk ended.
+  lifted: Time? = none,
+
+  // The other boot came down at the same time and was caught, so it has no contact of its own.
+  is_beside_caught: Bool = false,
+}
 
 pub fn Contact.is_down_at(self, time: Time) -> Bool {
   @landed <= time and time <= (@lifted else time)
 }
 
-// A landing is a step only if the one before it was by the other foot. The first contact is the
-// foot that the tub starts on, so it isn't one.
+// A landing is a step only if it's by one boot alone, and the one before it was by the other boot
+// alone. The first contact is the foot that the tub starts on, so it isn't one.
 pub fn is_step(contacts: [Contact], at: Size) -> Bool {
   require at < contacts.size
   claim result
@@ -22,14 +31,29 @@ pub fn is_step(contacts: [Contact], at: Size) -> Bool {
       and has_its_moment(contacts, at)
       and has_its_moment(contacts, at - 1))
 
-  at > 0 and contacts[at].foot != contacts[at - 1].foot
+  at > 0
+    and contacts[at].foot != contacts[at - 1].foot
+    and is_alone(contacts, at)
+    and is_alone(contacts, at - 1)
+}
+
+fn is_alone(contacts: [Contact], at: Size) -> Bool {
+  require at < contacts.size
+
+  for other, contact in contacts {
+    if other != at and contact.landed == contacts[at].landed { return false }
+  }
+
+  not contacts[at].is_beside_caught
 }
 
 // No other boot came down at the same time as this one.
 pub spec fn has_its_moment(contacts: [Contact], at: Int) -> Bool {
   require 0 <= at < contacts.size
 
-  every other in 0..contacts.size { other == at or contacts[other].landed != contacts[at].landed }
+  not contacts[at].is_beside_caught and every other in 0..contacts.size {
+    other == at or contacts[other].landed != contacts[at].landed
+  }
 }
 
 pub fn count_steps(contacts: [Contact]) -> Int {

@@ -1,6 +1,6 @@
 // The gait is named from the recorded contacts. Nothing here can see the dials or the tub.
 import json { Json }
-import ./contacts { Contact, follows_flight, has_its_moment, is_step }
+import ./contacts { Contact, count_steps, follows_flight, has_its_moment, is_step }
 
 pub table Gait | title: Str | meaning: Str {
   stroll       | "Stroll"   | "Even steps, with a boot always on the ground."
@@ -100,6 +100,23 @@ spec fn described(contacts: [Contact], at: Int) -> Gait {
   } else {
     :stagger
   }
+}
+
+// Swapping left for right in a record changes neither its count nor its gaits.
+pub proof fn legs_are_alike(contacts: [Contact], swapped: [Contact]) {
+  require swapped.size == contacts.size
+  require every at, contact in contacts {
+    identical(swapped[at], Contact {
+      ..contact,
+      foot: if contact.foot == :left { :right } else { :left },
+    })
+  }
+
+  claim count_steps(swapped) == count_steps(contacts)
+  claim every at in 0..contacts.size { gait_at(swapped, at) == gait_at(contacts, at) }
+
+  prove every at in 0..contacts.size { is_step(swapped, at) == is_step(contacts, at) }
+  prove every at in 0..contacts.size { follows_flight(swapped, at) == follows_flight(contacts, at) }
 }
 
 // The gait at each landing that has one.

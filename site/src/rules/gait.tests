@@ -47,6 +47,11 @@ test "a hop or a single leap is a stagger, until four good steps have followed i
   expect gaits(leaping) == [:stagger, :stagger, :stroll]
 }
 
+test "a jump is two landings, and a stagger until four steps have followed it" {
+  record = rhythm([400, 400, 400, 400, 400, 0, 400, 400, 400, 400, 400], 50)
+  expect gaits(record) == [Gait.stroll] + List.filled(6, Gait.stagger) + [Gait.stroll]
+}
+
 test "a walk takes the name that most of its landings have" {
   expect prevailing([]) is none
   expect prevailing([:gallop, :limp, :limp]) == some(:limp)

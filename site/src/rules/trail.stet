@@ -3,7 +3,7 @@ import ./contacts { Contact, Foot, is_step }
 import ./gait { Gait, gait_at }
 import ./walk { Walk }
 
-// A hop is a landing on the foot that landed last, which doesn't count as a step.
+// Any print that isn't a step is marked as a hop, but for the one that the tub starts on.
 pub data Print { foot: Foot, x: F64, is_hop: Bool }
 
 // A length of street over which the gait kept one name.

@@ -94,16 +94,26 @@ fn walk_a_tick(edit film: Film, edit record: List<Contact>, street: Street) -> E
   if not film.add(body) { return :stood_still }
 
   time = film.duration()
+  var caught: Ending? = none
   for foot in Foot.all {
     match (before.leg(foot), body.leg(foot)) {
       (:planted(_, _), :planted(_, _)) => continue
       (:planted(_, _), _) => lift(edit record, foot, time)
       (_, :planted(boot, _)) => {
-        if street.hazard_at(boot.x) is some(hazard) { return :caught(hazard, foot, boot.x) }
-        record.push(Contact { foot, x: boot.x, landed: time })
+        if street.hazard_at(boot.x) is some(hazard) {
+          if caught is none { caught = :caught(hazard, foot, boot.x) }
+        } else {
+          record.push(Contact { foot, x: boot.x, landed: time })
+        }
       }
       else => continue
     }
+  }
+
+  if caught is some(ending) {
+    edit latest = record[record.size - 1]
+    latest.is_beside_caught = latest.landed == time
+    return ending
   }
 
   if body.hip.x >= street.length { return :arrived }

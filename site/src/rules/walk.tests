@@ -136,8 +136,8 @@ test "the record has the steps and footprints that a watcher sees" (setup: Setup
 // Few setups jump, so this looks through those with the stiffest springs for ones that do.
 test "a jump is counted as a watcher would, with a drain under neither boot, either or both" {
   var jumps = 0
-  for angle in 100..=270 by 10 {
-    for shove in 2..=32 by 3 {
+  for angle in 100..=270 by 5 {
+    for shove in 2..=32 by 2 {
       setup = Setup { angle, stiffness: 220, shove }
       clear = Walk(plain, setup)
       for time in tick_ms..=Int(clear.ended) by tick_ms {
