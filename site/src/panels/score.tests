@@ -5,17 +5,19 @@ with test_tabs
 
 fn stamps(tab: BrowserTab) -> List<Text> { tab.texts(css(".stamp.won")) }
 
+fn caption(tab: BrowserTab) -> List<Text> { tab.texts(css(".rhythm strong")) }
+
 // They land at 1.480 s, after a right.
 test "a jump on both boots isn't walking, and wins no stamp" {
   tab = play_through("loofah", 155, 195, 30)
-  expect score(tab)[0] == "10" and stamps(tab).is_empty()
+  expect score(tab)[..2] == ["10", "Stagger"] and stamps(tab).is_empty()
   expect ending(tab)[..2] == ["It staggered to the sea!", "That took 10 steps and 5.0 seconds."]
 }
 
 // They land at 2.664 s.
 test "a jump after a left isn't walking either" {
   tab = play_through("steam", 140, 150, 26)
-  expect score(tab)[0] == "11" and stamps(tab).is_empty()
+  expect score(tab)[..2] == ["11", "Stagger"] and stamps(tab).is_empty()
   expect ending(tab)[0] == "It staggered to the sea!"
 }
 
@@ -42,4 +44,27 @@ test "the clear boot of a jump is a landing, whichever one is caught" {
 test "landings 2 ms apart are separate" {
   tab = play_through("lather", 240, 160, 20)
   expect ending(tab)[0] == "Down the drain." and score(tab)[..2] == ["7", "Limp"]
+}
+
+// It gallops, slows to a stroll, and arrives at 6.012 s.
+test "at the sea the score names the whole walk, and before that the last four landings" {
+  tab = play_through("lather", 185, 130, 30)
+  expect score(tab)[..2] == ["13", "Gallop"] and tab.texts(css(".score .gait-gallop")) == ["Gallop"]
+  expect ending(tab)[0] == "It galloped to the sea!" and stamps(tab) == ["Gallop"]
+  expect caption(tab) == ["Stroll."]
+  for (time, named) in [(5900, "Stroll"), (6000, "Stroll"), (6020, "Gallop")] {
+    tab.type("Rewind", "{time}")
+    expect score(tab)[1] == named and caption(tab) == ["Stroll."]
+  }
+}
+
+test "a stagger that ends in a gallop is scored as a stagger" {
+  tab = play_through("lather", 100, 135, 8)
+  expect score(tab)[..2] == ["16", "Stagger"] and caption(tab) == ["Gallop."]
+  expect ending(tab)[0] == "It staggered to the sea!" and stamps(tab).is_empty()
+}
+
+test "a stroll all the way is scored as a stroll" {
+  tab = play_through("lather", 180, 120, 12)
+  expect score(tab)[..2] == ["15", "Stroll"] and stamps(tab) == ["Stroll"]
 }
