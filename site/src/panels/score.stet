@@ -9,12 +9,14 @@ live distance = if game.walk is some(walk) {
   0.0
 }
 
+live gait = if game.walk is some(walk) { walk.scored_gait(game.time) } else { none }
+
 pub view Score() {
   <dl class="score">
     <div><dt>"Steps"</dt><dd>{contacts.count_steps(game.contacts)}</dd></div>
     <div>
       <dt>"Gait"</dt>
-      <dd class="gait-{game.gait_now?.name else "none"}">{game.gait_now?.title else "—"}</dd>
+      <dd class="gait-{@gait?.name else "none"}">{@gait?.title else "—"}</dd>
     </div>
     <div><dt>"Distance"</dt><dd>"{@distance.to_fixed(1)} m"</dd></div>
   </dl>

@@ -1,5 +1,6 @@
 // The player's stamps. There's one for reaching the sea down each street in each gait.
 import json { Json }
+import ./contacts { Time }
 import ./gait { Gait }
 import ./setup { Setup }
 import ./streets { Place }
@@ -44,6 +45,11 @@ pub fn Album.award(edit self, place: Place, walk: Walk) -> Bool {
   }
 
   claim every stamp in old @stamps { @stamps.has(stamp) }
+
+  // At the sea, a new stamp never contradicts the score.
+  claim every time: Time {
+    if result and time >= walk.ended { walk.scored_gait(time) == @stamps.last()?.gait }
+  }
 
   if walk.ending != :arrived { return false }
   gait = walk.gait() else return false

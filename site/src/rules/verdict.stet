@@ -1,5 +1,5 @@
 // What the page says about a walk that's over.
-import ./contacts { Foot, count_steps }
+import ./contacts { Foot, Time, count_steps }
 import ./gait { Gait }
 import ./street { Hazard, Street }
 import ./walk { Walk }
@@ -7,6 +7,13 @@ import ./walk { Walk }
 pub data Verdict { headline: Text, account: Text, advice: Text = "" }
 
 pub fn of(street: Street, walk: Walk) -> Verdict {
+  // At the sea, the card never contradicts the score.
+  claim every time: Time {
+    if walk.ending == :arrived and time >= walk.ended {
+      walk.scored_gait(time) is some(gait) and result.headline == "It {verb(gait)} to the sea!"
+    }
+  }
+
   steps = count_steps(walk.contacts).with_noun("step", "steps")
   match walk.ending {
     :arrived => Verdict {

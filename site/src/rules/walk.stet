@@ -147,3 +147,10 @@ pub fn Walk.contacts_by(self, time: Int) -> [Contact] {
 }
 
 pub fn Walk.gait(self) -> Gait? { gait.prevailing(gait.gaits(@contacts)) }
+
+// The gait that the score gives at this time.
+pub fn Walk.scored_gait(self, time: Int) -> Gait? {
+  claim if @ending != :arrived or time < @ended { result == gait.gaits(@contacts_by(time)).last() }
+
+  gait.gaits(@contacts_by(time)).last()
+}
