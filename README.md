@@ -41,6 +41,9 @@ Where the brief was silent:
   one foot takes over 15% longer than each by the other, and otherwise a **stroll** when no step takes
   over half as long again as another. Anything else is a **stagger**, which wins no stamp.
 - A whole walk takes the name that more than half of its named landings have.
+- From the moment that the tub reaches the sea, the score gives the whole walk's gait, as the card does.
+  Before that moment, also after a rewind, and on a walk that fails, it gives the gait of the last four
+  landings. The caption of the contacts chart always speaks of the last four.
 - A stamp stays in the album, even if the walk that won it wouldn't win it today.
 - Turning a dial during a walk carries the tub back to the top.
 
@@ -68,6 +71,10 @@ its legs.
 **Stamps.** It's proved that a walk wins one just when it arrives in a prized gait that the album
 lacks for that street, and that winning one never loses or repeats another (`rules/album.stet`). That
 the page passes it the street that was walked is only tested.
+
+**At the sea, the score, the card and any new stamp name the same gait.** It's proved that from the
+moment of arrival, the gait worked out for the score is the one in the card's headline and on any new
+stamp (`rules/verdict.stet`, `rules/album.stet`). That the page shows those is only tested.
 
 Everything else is only tested: the motion, the curbs and drains, that all 18 stamps can be won, the
 page's figures and charts, a few pixels of the picture, links and saving. The moments that make a

@@ -4,7 +4,6 @@ import ./rules/album as albums { Album, Stamp }
 import ./rules/contacts { Contact }
 import ./rules/cues
 import ./rules/energy { Tub }
-import ./rules/gait
 import ./rules/setup as setups { Dial }
 import ./rules/streets { Place }
 import ./rules/trail as trails { Trail }
@@ -41,7 +40,6 @@ pub live street = @place.street()
 pub live time = @playhead.to_int_clamped(0, 3_600_000)
 pub live tub: Tub = if @walk is some(walk) { walk.tub_at(@time) } else { Tub(@setup) }
 pub live contacts: List<Contact> = if @walk is some(walk) { walk.contacts_by(@time) } else { [] }
-pub live gait_now = gait.gaits(@contacts).last()
 pub live trail = if @walk is some(walk) { trails.of(walk, @time) } else { Trail {} }
 
 // There's no steering, so turning a dial takes the tub back to the top.

@@ -1,12 +1,16 @@
 // The last few seconds of contacts, which are what the gait is named from.
 import ../game
 import ../rules/contacts { Foot, follows_flight }
+import ../rules/gait
 
 const span_ms = 4000
 
 // The chart stops when the walk does, so that its last steps can be studied.
 live now: Int = min(game.time, game.walk?.ended else 0)
 live start = max(@now - span_ms, 0)
+
+// The caption speaks of the last four landings, even at the sea.
+live recent_gait = gait.gaits(game.contacts).last()
 
 pub view Rhythm() {
   <section class="panel rhythm">
@@ -31,7 +35,7 @@ pub view Rhythm() {
       }
     </div>
     <p>
-      if game.gait_now is some(named) {
+      if @recent_gait is some(named) {
         <strong class="gait-{named.name}">"{named.title}. "</strong>
         {named.meaning}
       } else {

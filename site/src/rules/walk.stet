@@ -148,9 +148,11 @@ pub fn Walk.contacts_by(self, time: Int) -> [Contact] {
 
 pub fn Walk.gait(self) -> Gait? { gait.prevailing(gait.gaits(@contacts)) }
 
-// The gait that the score gives at this time.
+// The gait that the score gives at this time. At the sea it's the whole walk's, and otherwise it's
+// that of the last four landings.
 pub fn Walk.scored_gait(self, time: Int) -> Gait? {
   claim if @ending != :arrived or time < @ended { result == gait.gaits(@contacts_by(time)).last() }
 
+  if @ending == :arrived and time >= @ended { return @gait() else :stagger }
   gait.gaits(@contacts_by(time)).last()
 }
