@@ -24,7 +24,7 @@ Both legs are alike, and nothing chooses a gait: the limp appears by itself. The
 out as the tub is let go, in ticks of 2 ms, and then played back. The tub's tilt, the water, the duck
 and the sprawl of the legs after a fall are only drawn, and have no part in the physics.
 
-Where the brief was silent:
+The rules that the brief doesn't give:
 
 - The first leg angle is also how far every later swing goes.
 - A landing is a step only if it's by one boot alone, and the landing before it was by the other boot
@@ -57,8 +57,9 @@ nothing (`rules/contacts.stet`).
 **The gait is named from the recorded contacts.** The code that names it is given nothing else. It's
 proved to give the names defined above for any record, never to call a hop or a jump anything but a
 stagger, and never to find a gallop without a flight (`rules/gait.stet`). It's also proved that
-swapping left for right in a record changes neither its count nor the gait at any landing. That the
-record matches what the legs did, also when one boot of a jump is caught, is only tested.
+swapping left for right in a record changes neither its count nor the gait at any landing. It's only
+tested that the record matches what the legs did, also when one boot of a jump is caught, and that it
+doesn't matter which boot of a jump is listed first.
 
 **The tub never gains energy beyond its first shove and the height it has lost.** This is checked on
 every tick: a move that would gain any energy is refused, and the tub stops dead instead. It's proved

@@ -94,6 +94,8 @@ fn walk_a_tick(edit film: Film, edit record: List<Contact>, street: Street) -> E
   if not film.add(body) { return :stood_still }
 
   time = film.duration()
+
+  // A caught boot ends the walk only once both have been looked at, so that the legs are alike.
   var caught: Ending? = none
   for foot in Foot.all {
     match (before.leg(foot), body.leg(foot)) {
