@@ -25,8 +25,11 @@ fn pace(contacts: [Contact], at: Size) -> Int {
 // The gait of the four landings that end at this one, or none if it's too soon to say.
 pub fn gait_at(contacts: [Contact], at: Size) -> Gait? {
   require at < contacts.size
-  claim (result is none) == (at < first_named)
-  claim if at >= first_named { result == some(described(contacts, at)) }
+
+  // Claims spell out the 5, so that a slip in `first_named` can't change them too. The contact at 0
+  // is the boot that the tub starts on.
+  claim (result is none) == (at < 5)
+  claim if at >= 5 { result == some(described(contacts, at)) }
 
   // A tub that hops or jumps is never said to walk, and one that stays down never gallops.
   claim if result is some(gait) and gait != :stagger {
@@ -66,7 +69,7 @@ spec fn took(contacts: [Contact], at: Int) -> Int {
 
 // The names as a watcher would define them, to hold `gait_at` to.
 spec fn described(contacts: [Contact], at: Int) -> Gait {
-  require first_named <= at < contacts.size
+  require 5 <= at < contacts.size
 
   alternates = every i in at - 3..=at { is_step(contacts, i) }
   flies_twice = any i in at - 3..=at {
@@ -119,8 +122,11 @@ pub proof fn legs_are_alike(contacts: [Contact], swapped: [Contact]) {
   prove every at in 0..contacts.size { follows_flight(swapped, at) == follows_flight(contacts, at) }
 }
 
-// The gait at each landing that has one.
+// The gait at each landing that has one, in the order of the record.
 pub fn gaits(contacts: [Contact]) -> List<Gait> {
+  claim result.size == max(contacts.size - 5, 0)
+  claim every at in 5..contacts.size { gait_at(contacts, at) == some(result[at - 5]) }
+
   List.filled_by(contacts.size, at => gait_at(contacts, at)).filter_map(gait => gait)
 }
 

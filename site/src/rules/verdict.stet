@@ -10,8 +10,12 @@ pub fn of(street: Street, walk: Walk) -> Verdict {
   // At the sea, the card never contradicts the score.
   claim every time: Time {
     if walk.ending == :arrived and time >= walk.ended {
-      walk.scored_gait(time) is some(gait) and result.headline == "It {verb(gait)} to the sea!"
+      walk.scored_gait(time) is some(gait) and result.headline == announced(gait)
     }
+  }
+
+  claim if walk.ending != :arrived {
+    every gait: Gait { result.headline != announced(gait) }
   }
 
   steps = count_steps(walk.contacts).with_noun("step", "steps")
@@ -48,6 +52,16 @@ table verb(gait: Gait) -> Str {
   :limp    => "limped"
   :gallop  => "galloped"
   :stagger => "staggered"
+}
+
+// The headlines written out, so that a slip in `verb` can't change the claim too.
+spec fn announced(gait: Gait) -> Str {
+  match gait {
+    :stroll => "It strolled to the sea!"
+    :limp => "It limped to the sea!"
+    :gallop => "It galloped to the sea!"
+    :stagger => "It staggered to the sea!"
+  }
 }
 
 // Says which way was the shorter one past the hazard.

@@ -2,7 +2,7 @@
 // the page plays it back.
 import ./contacts { Contact, Foot, Time }
 import ./energy { Body, Tub }
-import ./gait { Gait }
+import ./gait { Gait, gait_at }
 import ./motion { tick_ms }
 import ./setup { Setup }
 import ./street { Hazard, Street }
@@ -148,12 +148,31 @@ pub fn Walk.contacts_by(self, time: Int) -> [Contact] {
   @contacts[..@contacts.partition_point(contact => contact.landed <= time)]
 }
 
-pub fn Walk.gait(self) -> Gait? { gait.prevailing(gait.gaits(@contacts)) }
+// The name that more than half of the named landings have, or else a stagger.
+pub fn Walk.gait(self) -> Gait? {
+  claim (result is none) == (@contacts.size <= 5)
+  claim every name: Gait {
+    if name != :stagger and @contacts.size > 5 {
+      (result == some(name))
+        == (2 * range_list(5, @contacts.size).count(at => gait_at(@contacts, at) == some(name))
+          > @contacts.size - 5)
+    }
+  }
+
+  gait.prevailing(gait.gaits(@contacts))
+}
 
 // The gait that the score gives at this time. At the sea it's the whole walk's, and otherwise it's
 // that of the last four landings.
 pub fn Walk.scored_gait(self, time: Int) -> Gait? {
-  claim if @ending != :arrived or time < @ended { result == gait.gaits(@contacts_by(time)).last() }
+  spec so_far = @contacts_by(time)
+  claim if @ending == :arrived and time >= @ended {
+    result == some(@gait() else :stagger)
+  } else if so_far.is_empty() {
+    result is none
+  } else {
+    result == gait_at(so_far, so_far.size - 1)
+  }
 
   if @ending == :arrived and time >= @ended { return @gait() else :stagger }
   gait.gaits(@contacts_by(time)).last()
