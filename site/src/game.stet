@@ -22,6 +22,9 @@ pub var setup = setups.opening
 // This is none until the tub is let go.
 pub var walk: Frozen<Walk>? = none
 
+// What's being played was walked with the dials that the page shows.
+tested claim if @walk is some(walk) { walk.setup() == @setup }
+
 var playhead = 0.0
 pub var is_playing = false
 pub var speed = Speed.real

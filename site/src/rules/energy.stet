@@ -33,6 +33,8 @@ pub fn Body.drop_energy(self) -> F64 { mass * gravity * (start.y - @hip.y) }
 
 // What the tub has that the hill hasn't paid for.
 pub fn Body.surplus(self, setup: Setup) -> F64 {
+  claim identical(result, unearned(self, setup))
+
   @motion_energy() + @spring_energy(setup) - @drop_energy()
 }
 
@@ -46,13 +48,52 @@ fn shoved(setup: Setup) -> Body {
   }
 }
 
-pub fn shove_energy(setup: Setup) -> F64 { shoved(setup).motion_energy() }
+pub fn shove_energy(setup: Setup) -> F64 {
+  claim result == allowance(setup)
+
+  shoved(setup).motion_energy()
+}
+
+// The surplus in a textbook's terms, for a tub of 80 kg whose hip starts 1 m up. This and the next
+// two call none of the code's formulas, so that a slip in one of those can't change the rule too.
+pub spec fn unearned(body: Body, setup: Setup) -> F64 {
+  stiffness = F64(setup.stiffness) * 100.0
+  (across, up) = (body.velocity.x, body.velocity.y)
+  (left, right) = (shortening(body.left, body.hip), shortening(body.right, body.hip))
+
+  moving = 80.0 / 2.0 * (across * across + up * up)
+  stored = stiffness / 2.0 * (left * left + right * right)
+  dropped = 80.0 * 9.81 * (1.0 - body.hip.y)
+  moving + stored - dropped
+}
+
+pub spec fn allowance(setup: Setup) -> F64 {
+  speed = F64(setup.shove) / 10.0
+  80.0 / 2.0 * (speed * speed)
+}
+
+spec fn shortening(spring: Leg, hip: Vector) -> F64 {
+  :planted(boot, length) = spring else return 0.0
+  (across, up) = (hip.x - boot.x, hip.y - boot.y)
+  max(length - (across * across + up * up).sqrt(), 0.0)
+}
 
 pub type Tub { pub readonly setup: Setup, pub readonly body: Body }
   claim @body.motion_energy() + @body.spring_energy(@setup) - @body.drop_energy()
     <= shove_energy(@setup)
 
-pub fn Tub.new(setup: Setup) -> Tub { Tub { setup, body: shoved(setup) } }
+pub fn Tub.new(setup: Setup) -> Tub {
+  claim result.setup == setup
+  claim is_just_shoved(result.body, setup)
+
+  Tub { setup, body: shoved(setup) }
+}
+
+// It's at the top of the street, and moving along it at just the speed that the player set.
+pub spec fn is_just_shoved(body: Body, setup: Setup) -> Bool {
+  body.hip == Vector { x: 0.0, y: 1.0 }
+    and body.velocity == Vector { x: F64(setup.shove) / 10.0, y: 0.0 }
+}
 
 // Refuses a move that would gain any energy, even if it's only what was lost earlier.
 pub fn Tub.move_to(edit self, next: Body) -> Bool {

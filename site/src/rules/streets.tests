@@ -1,4 +1,6 @@
+import ./energy { Body }
 import ./gait { Gait }
+import ./leg { Leg }
 import ./motion
 import ./setup { Setup }
 import ./walk { Walk }
@@ -48,13 +50,31 @@ test "any setup on any street comes to an honest end" (place: Place, setup: Setu
   }
 }
 
-// This does its own sums, in case the ones that the proofs share with the code are wrong.
-test "the tub's speed is always paid for by its shove and its drop" (place: Place, setup: Setup) {
+// The joules in one spring.
+fn stored(spring: Leg, body: Body, setup: Setup) -> F64 {
+  :planted(boot, length) = spring else return 0.0
+  squeeze = length - (body.hip.x - boot.x).hypot(body.hip.y - boot.y)
+  if squeeze > 0.0 { 50.0 * F64(setup.stiffness) * squeeze * squeeze } else { 0.0 }
+}
+
+// This does its own sums, on the floats that the program really works out.
+test "the tub's speed and its springs are always paid for by its shove and its drop" (
+  place: Place,
+  setup: Setup,
+) {
   walk = Walk(place.street(), setup)
-  shove = F64(setup.shove) / 10.0
-  for time in 0..Int(walk.duration()) by 10 {
+  shove = 0.4 * F64(setup.shove * setup.shove)
+  var before = shove, most_stored = 0.0
+  for time in 0..=Int(walk.duration()) by 2 {
     body = walk.tub_at(time).body
     (across, up) = (body.velocity.x, body.velocity.y)
-    expect across * across + up * up <= shove * shove + 2.0 * 9.81 * (1.0 - body.hip.y) + 1e-9
+    springs = stored(body.left, body, setup) + stored(body.right, body, setup)
+    now = 40.0 * (across * across + up * up) + springs - 784.8 * (1.0 - body.hip.y)
+    expect now <= shove + 1e-9 and now <= before + 1e-9
+    expect time > 0 or now.is_near(shove, 1e-9)
+    before = now
+    most_stored = max(most_stored, springs)
   }
+
+  expect most_stored > 1.0
 }

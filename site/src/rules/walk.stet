@@ -1,7 +1,7 @@
 // One whole walk. Nobody can touch the tub once it's let go, so the walk is worked out at once, and
 // the page plays it back.
 import ./contacts { Contact, Foot, Time }
-import ./energy { Body, Tub }
+import ./energy { Body, Tub, allowance, is_just_shoved, unearned }
 import ./gait { Gait, gait_at }
 import ./motion { tick_ms }
 import ./setup { Setup }
@@ -30,6 +30,7 @@ pub type Ending =
 type Film { setup: Setup, frames: List<Tub> }
   claim @frames.size > 0
   claim every frame in @frames { frame.setup == @setup }
+  claim is_just_shoved(@frames[0].body, @setup)
 
   // It never has more energy than it had a tick before, counting its height.
   claim every i in 1..@frames.size {
@@ -60,6 +61,18 @@ pub type Walk {
 }
 
 pub fn Walk.new(street: Street, setup: Setup) -> Walk {
+  claim result.setup() == setup
+  claim is_just_shoved(result.tub_at(0).body, setup)
+
+  // The limit is the shove that the player set, whatever the walk has kept.
+  claim every time: Time {
+    unearned(result.tub_at(time).body, setup) <= allowance(setup)
+  }
+
+  claim every time: Time {
+    unearned(result.tub_at(time + 1).body, setup) <= unearned(result.tub_at(time).body, setup)
+  }
+
   var film = Film { setup, frames: [Tub(setup)] }
   var record: List<Contact> = [Contact { foot: :left, x: 0.0, landed: 0 }]
   ending = walk_to_ending(edit film, edit record, street)
