@@ -21,6 +21,13 @@ pub fn Contact.is_down_at(self, time: Time) -> Bool {
   @landed <= time and time <= (@lifted else time)
 }
 
+// No landing is listed after one that came later.
+pub spec fn is_in_order(contacts: [Contact]) -> Bool {
+  every later in 0..contacts.size {
+    every earlier in 0..later { contacts[earlier].landed <= contacts[later].landed }
+  }
+}
+
 // A landing is a step only if it's by one boot alone, and the one before it was by the other boot
 // alone. The first contact is the foot that the tub starts on, so it isn't one.
 pub fn is_step(contacts: [Contact], at: Size) -> Bool {

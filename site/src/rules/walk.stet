@@ -1,6 +1,6 @@
 // One whole walk. Nobody can touch the tub once it's let go, so the walk is worked out at once, and
 // the page plays it back.
-import ./contacts { Contact, Foot, Time }
+import ./contacts { Contact, Foot, Time, is_in_order }
 import ./energy { Body, Tub, allowance, is_just_shoved, unearned }
 import ./gait { Gait, gait_at }
 import ./motion { tick_ms }
@@ -59,6 +59,8 @@ pub type Walk {
   // When the tub hit the sea or the street, after its legs had given way.
   pub readonly crashed: Time,
 }
+  claim is_in_order(@contacts)
+  claim every contact in @contacts { contact.landed <= @ended }
 
 pub fn Walk.new(street: Street, setup: Setup) -> Walk {
   claim result.setup() == setup
@@ -82,6 +84,11 @@ pub fn Walk.new(street: Street, setup: Setup) -> Walk {
 }
 
 fn walk_to_ending(edit film: Film, edit record: List<Contact>, street: Street) -> Ending {
+  proved require is_in_order(record)
+  proved require every contact in record { contact.landed <= film.duration() }
+  claim is_in_order(record)
+  claim every contact in record { contact.landed <= film.duration() }
+
   loop {
     if walk_a_tick(edit film, edit record, street) is some(ending) { return ending }
   }
@@ -101,6 +108,11 @@ fn tumble(edit film: Film, street: Street, has_arrived: Bool) -> Time {
 }
 
 fn walk_a_tick(edit film: Film, edit record: List<Contact>, street: Street) -> Ending? {
+  proved require is_in_order(record)
+  proved require every contact in record { contact.landed <= film.duration() }
+  claim is_in_order(record)
+  claim every contact in record { contact.landed <= film.duration() }
+
   before = copy film.latest().body
   last = copy record[record.size - 1]
   body = motion.walked(before, film.setup, street, last.foot)
@@ -158,6 +170,12 @@ pub fn Walk.tub_at(self, time: Int) -> read Tub {
 
 // The contacts that had begun by then.
 pub fn Walk.contacts_by(self, time: Int) -> [Contact] {
+  claim result.size <= @contacts.size and identical(result, @contacts[..result.size])
+  claim every at, contact in @contacts { (at < result.size) == (contact.landed <= time) }
+
+  // From the ending on, the score counts the same record as the card.
+  claim if time >= @ended { identical(result, @contacts[..]) }
+
   @contacts[..@contacts.partition_point(contact => contact.landed <= time)]
 }
 
