@@ -26,9 +26,12 @@ pub type Ending =
   | fell_backward
   | stood_still
 
+// The longest walk and its tumble, with a frame for the start and one for the tick that ends it.
+const most_frames = (longest_walk_ms + tumble_ms) / tick_ms + 2
+
 // The tub at every tick.
 type Film { setup: Setup, frames: List<Tub> }
-  claim @frames.size > 0
+  claim 0 < @frames.size <= most_frames
   claim every frame in @frames { frame.setup == @setup }
   claim is_just_shoved(@frames[0].body, @setup)
 
@@ -43,6 +46,8 @@ fn Film.duration(self) -> Time { (@frames.size - 1) * tick_ms }
 
 // Adds a tick. If the tub can't pay for the move, it stops dead instead and this returns false.
 fn Film.add(edit self, next: Body) -> Bool {
+  proved require @frames.size < most_frames
+
   var tub = @latest()
   is_paid_for = tub.move_to(next)
   if not is_paid_for { _ = tub.move_to(Body { ..tub.body, velocity: Vector {} }) }
@@ -63,6 +68,10 @@ pub type Walk {
   claim every contact in @contacts { contact.landed <= @ended }
 
 pub fn Walk.new(street: Street, setup: Setup) -> Walk {
+  // The page waits for this, so it has to come back, whatever the street.
+  claim terminates
+  claim never panics
+
   claim result.setup() == setup
   claim is_just_shoved(result.tub_at(0).body, setup)
 
@@ -83,19 +92,35 @@ pub fn Walk.new(street: Street, setup: Setup) -> Walk {
   Walk { film, contacts: record, ending, ended, crashed }
 }
 
+spec fn has_planted_boots(record: [Contact], body: Body) -> Bool {
+  record.size > 0 and every foot: Foot {
+    if body.leg(foot) is :planted(_, _) {
+      any contact in record { contact.foot == foot }
+    }
+  }
+}
+
 fn walk_to_ending(edit film: Film, edit record: List<Contact>, street: Street) -> Ending {
+  proved require film.duration() <= longest_walk_ms
+  proved require has_planted_boots(record, film.latest().body)
+  claim film.duration() <= longest_walk_ms + tick_ms
   proved require is_in_order(record)
   proved require every contact in record { contact.landed <= film.duration() }
   claim is_in_order(record)
   claim every contact in record { contact.landed <= film.duration() }
 
   loop {
+    invariant has_planted_boots(record, film.latest().body)
+    decreases longest_walk_ms - film.duration()
+
     if walk_a_tick(edit film, edit record, street) is some(ending) { return ending }
   }
 }
 
 // Returns the time of the crash.
 fn tumble(edit film: Film, street: Street, has_arrived: Bool) -> Time {
+  proved require film.duration() <= longest_walk_ms + tick_ms
+
   var crashed: Time? = none
   for _ in 0..tumble_ms / tick_ms {
     body = motion.tumbled(film.latest().body, street, if has_arrived { wet_grip } else { dry_grip })
@@ -108,6 +133,10 @@ fn tumble(edit film: Film, street: Street, has_arrived: Bool) -> Time {
 }
 
 fn walk_a_tick(edit film: Film, edit record: List<Contact>, street: Street) -> Ending? {
+  proved require has_planted_boots(record, film.latest().body)
+  claim if result is none { has_planted_boots(record, film.latest().body) }
+  claim never panics
+  proved require film.duration() <= longest_walk_ms
   proved require is_in_order(record)
   proved require every contact in record { contact.landed <= film.duration() }
   claim is_in_order(record)
