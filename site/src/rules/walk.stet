@@ -7,6 +7,7 @@ import ./motion { tick_ms }
 import ./setup { Setup }
 import ./street { Hazard, Street }
 import ./vector { Vector }
+import ./watcher { a_tick_later, is_down, written_down }
 
 // With its hip this close to the street, the tub has fallen over.
 const lowest_hip = 0.5
@@ -72,6 +73,10 @@ pub fn Walk.new(street: Street, setup: Setup) -> Walk {
   claim terminates
   claim never panics
 
+  // The record has every landing and lift that the legs made until the ending, and nothing else.
+  claim result.ended <= result.duration()
+    and identical(result.contacts, written_down(result.film.frames[..result.ended / 2 + 1], street))
+
   claim result.setup() == setup
   claim is_just_shoved(result.tub_at(0).body, setup)
 
@@ -92,25 +97,39 @@ pub fn Walk.new(street: Street, setup: Setup) -> Walk {
   Walk { film, contacts: record, ending, ended, crashed }
 }
 
-spec fn has_planted_boots(record: [Contact], body: Body) -> Bool {
-  record.size > 0 and every foot: Foot {
-    if body.leg(foot) is :planted(_, _) {
-      any contact in record { contact.foot == foot }
+spec fn is_faithful(record: [Contact], film: Film, street: Street) -> Bool {
+  identical(record, written_down(film.frames, street))
+    and is_in_order(record)
+    and every contact in record { contact.landed <= film.duration() }
+}
+
+// The record is ready for another tick: each boot that's down has one open contact, its latest.
+spec fn is_current(record: [Contact], body: Body, time: Int) -> Bool {
+  record.size > 0
+    and is_in_order(record)
+    and every contact in record { contact.landed <= time and not contact.is_beside_caught }
+    and every foot: Foot {
+      if is_down(body, foot) {
+        any contact in record { contact.foot == foot }
+      }
     }
-  }
+    and every at, contact in record {
+      (contact.lifted is none)
+        == (is_down(body, contact.foot)
+          and every later in at + 1..record.size { record[later].foot != contact.foot })
+    }
 }
 
 fn walk_to_ending(edit film: Film, edit record: List<Contact>, street: Street) -> Ending {
   proved require film.duration() <= longest_walk_ms
-  proved require has_planted_boots(record, film.latest().body)
+  proved require is_current(record, film.latest().body, film.duration())
+  proved require is_faithful(record, film, street)
   claim film.duration() <= longest_walk_ms + tick_ms
-  proved require is_in_order(record)
-  proved require every contact in record { contact.landed <= film.duration() }
-  claim is_in_order(record)
-  claim every contact in record { contact.landed <= film.duration() }
+  claim is_faithful(record, film, street)
 
   loop {
-    invariant has_planted_boots(record, film.latest().body)
+    invariant is_current(record, film.latest().body, film.duration())
+    invariant is_faithful(record, film, street)
     decreases longest_walk_ms - film.duration()
 
     if walk_a_tick(edit film, edit record, street) is some(ending) { return ending }
@@ -120,6 +139,8 @@ fn walk_to_ending(edit film: Film, edit record: List<Contact>, street: Street) -
 // Returns the time of the crash.
 fn tumble(edit film: Film, street: Street, has_arrived: Bool) -> Time {
   proved require film.duration() <= longest_walk_ms + tick_ms
+  claim film.frames.size >= old film.frames.size
+    and identical(film.frames[..old film.frames.size], old film.frames[..])
 
   var crashed: Time? = none
   for _ in 0..tumble_ms / tick_ms {
@@ -133,14 +154,12 @@ fn tumble(edit film: Film, street: Street, has_arrived: Bool) -> Time {
 }
 
 fn walk_a_tick(edit film: Film, edit record: List<Contact>, street: Street) -> Ending? {
-  proved require has_planted_boots(record, film.latest().body)
-  claim if result is none { has_planted_boots(record, film.latest().body) }
-  claim never panics
   proved require film.duration() <= longest_walk_ms
-  proved require is_in_order(record)
-  proved require every contact in record { contact.landed <= film.duration() }
-  claim is_in_order(record)
-  claim every contact in record { contact.landed <= film.duration() }
+  proved require is_current(record, film.latest().body, film.duration())
+  proved require is_faithful(record, film, street)
+  claim if result is none { is_current(record, film.latest().body, film.duration()) }
+  claim is_faithful(record, film, street)
+  claim never panics
 
   before = copy film.latest().body
   last = copy record[record.size - 1]
@@ -148,6 +167,28 @@ fn walk_a_tick(edit film: Film, edit record: List<Contact>, street: Street) -> E
   if not film.add(body) { return :stood_still }
 
   time = film.duration()
+  if record_boots(edit record, before, body, street, time) is some(caught) { return caught }
+  if body.hip.x >= street.length { return :arrived }
+  if body.hip.y - street.height_at(body.hip.x) < lowest_hip {
+    return if body.velocity.x > 0.0 { :fell_forward } else { :fell_backward }
+  }
+
+  if time - last.landed > longest_pause_ms or time > longest_walk_ms { :stood_still } else { none }
+}
+
+// Records the boots that landed or lifted in this tick, and returns an ending if one was caught.
+fn record_boots(
+  edit record: List<Contact>,
+  before: Body,
+  body: Body,
+  street: Street,
+  time: Time,
+) -> Ending? {
+  proved require is_current(record, before, time - 1)
+  claim identical(record, a_tick_later(old record, before, body, street, time))
+  claim if result is none { is_current(record, body, time) }
+  claim is_in_order(record) and every contact in record { contact.landed <= time }
+  claim never panics
 
   // A caught boot ends the walk only once both have been looked at, so that the legs are alike.
   var caught: Ending? = none
@@ -166,18 +207,12 @@ fn walk_a_tick(edit film: Film, edit record: List<Contact>, street: Street) -> E
     }
   }
 
-  if caught is some(ending) {
+  if caught is not none {
     edit latest = record[record.size - 1]
     latest.is_beside_caught = latest.landed == time
-    return ending
   }
 
-  if body.hip.x >= street.length { return :arrived }
-  if body.hip.y - street.height_at(body.hip.x) < lowest_hip {
-    return if body.velocity.x > 0.0 { :fell_forward } else { :fell_backward }
-  }
-
-  if time - last.landed > longest_pause_ms or time > longest_walk_ms { :stood_still } else { none }
+  caught
 }
 
 fn lift(edit record: List<Contact>, foot: Foot, time: Time) {
@@ -193,6 +228,7 @@ pub fn Walk.duration(self) -> Time { @film.duration() }
 
 pub fn Walk.tub_at(self, time: Int) -> read Tub {
   claim result.setup == @setup()
+  claim if 0 <= time <= @duration() { identical(result, @film.frames[time / 2]) }
 
   @film.frames[(time / tick_ms).clamp(0, @film.frames.size - 1)]
 }

@@ -1,0 +1,72 @@
+// The record as someone would write it who only watched the tub's legs, a tick at a time. None of
+// this is built: a walk is proved to keep the same record.
+import ./contacts { Contact, Foot, Time }
+import ./energy { Body, Tub }
+import ./street { Street }
+
+// Where this boot stands, if it's on the ground.
+spec fn spot(body: Body, foot: Foot) -> F64? {
+  :planted(boot, _) = (if foot == :left { body.left } else { body.right }) else return none
+  boot.x
+}
+
+pub spec fn is_down(body: Body, foot: Foot) -> Bool { spot(body, foot) is not none }
+
+// Where this boot came down between two ticks, if it did.
+pub spec fn touchdown(before: Body, after: Body, foot: Foot) -> F64? {
+  if is_down(before, foot) { none } else { spot(after, foot) }
+}
+
+pub spec fn is_caught(before: Body, after: Body, foot: Foot, street: Street) -> Bool {
+  touchdown(before, after, foot) is some(x) and street.hazard_at(x) is not none
+}
+
+// The contact that this boot begins between two ticks, if it lands clear.
+pub spec fn begun(
+  before: Body,
+  after: Body,
+  foot: Foot,
+  street: Street,
+  time: Time,
+) -> List<Contact> {
+  x = touchdown(before, after, foot) else return []
+  if is_caught(before, after, foot, street) { return [] }
+  other: Foot = if foot == :left { :right } else { :left }
+  [Contact { foot, x, landed: time, is_beside_caught: is_caught(before, after, other, street) }]
+}
+
+// A contact lasts until the first tick at which its boot is off the ground.
+pub spec fn carried_on(contact: Contact, after: Body, time: Time) -> Contact {
+  if contact.lifted is none and not is_down(after, contact.foot) {
+    Contact { ..contact, lifted: time }
+  } else {
+    contact
+  }
+}
+
+pub spec fn a_tick_later(
+  record: [Contact],
+  before: Body,
+  after: Body,
+  street: Street,
+  time: Time,
+) -> List<Contact> {
+  record.map(contact => carried_on(contact, after, time))
+    + begun(before, after, :left, street, time)
+    + begun(before, after, :right, street, time)
+}
+
+// The frames are 2 ms apart, and the tub starts on its left boot.
+pub spec fn written_down(frames: [Tub], street: Street) -> List<Contact> {
+  require frames.size <= 1_800_001
+
+  last = frames.size - 1
+  if last <= 0 { return [Contact { foot: :left, x: 0.0, landed: 0 }] }
+  a_tick_later(
+    written_down(frames[..last], street),
+    frames[last - 1].body,
+    frames[last].body,
+    street,
+    2 * last,
+  )
+}
