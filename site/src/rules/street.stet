@@ -35,6 +35,16 @@ fn curb_at(x: F64) -> Stretch {
 
 // What a foot would catch on if it landed here.
 pub fn Street.hazard_at(self, x: F64) -> Hazard? {
+  spec is_in_drain = any drain in @drains { drain.from <= x < drain.to }
+
+  // A curbstone reaches 5 cm each way from the edge of its crossing.
+  spec is_on_curb = any road in @crossings {
+    road.from - 0.05 <= x < road.from + 0.05 or road.to - 0.05 <= x < road.to + 0.05
+  }
+
+  claim (result == some(:drain)) == is_in_drain
+  claim (result is none) == (not is_in_drain and not is_on_curb)
+
   if @drains.any(drain => drain.has(x)) { return :drain }
   if @curbs().any(curb => curb.has(x)) { return :curb }
   none

@@ -7,7 +7,7 @@ import ./motion { tick_ms }
 import ./setup { Setup }
 import ./street { Hazard, Street }
 import ./vector { Vector }
-import ./watcher { a_tick_later, is_down, written_down }
+import ./watcher { a_tick_later, goes_on, is_down, is_rightly_ended, written_down }
 
 // With its hip this close to the street, the tub has fallen over.
 const lowest_hip = 0.5
@@ -43,7 +43,11 @@ type Film { setup: Setup, frames: List<Tub> }
 
 fn Film.latest(self) -> read Tub { @frames[@frames.size - 1] }
 
-fn Film.duration(self) -> Time { (@frames.size - 1) * tick_ms }
+fn Film.duration(self) -> Time {
+  claim result == 2 * (@frames.size - 1)
+
+  (@frames.size - 1) * tick_ms
+}
 
 // Adds a tick. If the tub can't pay for the move, it stops dead instead and this returns false.
 fn Film.add(edit self, next: Body) -> Bool {
@@ -77,6 +81,7 @@ pub fn Walk.new(street: Street, setup: Setup) -> Walk {
   claim result.ended <= result.duration()
     and identical(result.contacts, written_down(result.film.frames[..result.ended / 2 + 1], street))
 
+  claim is_rightly_ended(result.film.frames[..result.ended / 2 + 1], result.ending, street)
   claim result.setup() == setup
   claim is_just_shoved(result.tub_at(0).body, setup)
 
@@ -124,12 +129,15 @@ fn walk_to_ending(edit film: Film, edit record: List<Contact>, street: Street) -
   proved require film.duration() <= longest_walk_ms
   proved require is_current(record, film.latest().body, film.duration())
   proved require is_faithful(record, film, street)
+  proved require goes_on(film.frames, street)
+  claim is_rightly_ended(film.frames, result, street)
   claim film.duration() <= longest_walk_ms + tick_ms
   claim is_faithful(record, film, street)
 
   loop {
     invariant is_current(record, film.latest().body, film.duration())
     invariant is_faithful(record, film, street)
+    invariant goes_on(film.frames, street)
     decreases longest_walk_ms - film.duration()
 
     if walk_a_tick(edit film, edit record, street) is some(ending) { return ending }
@@ -157,7 +165,13 @@ fn walk_a_tick(edit film: Film, edit record: List<Contact>, street: Street) -> E
   proved require film.duration() <= longest_walk_ms
   proved require is_current(record, film.latest().body, film.duration())
   proved require is_faithful(record, film, street)
-  claim if result is none { is_current(record, film.latest().body, film.duration()) }
+  proved require goes_on(film.frames, street)
+  claim if result is some(ending) {
+    is_rightly_ended(film.frames, ending, street)
+  } else {
+    goes_on(film.frames, street) and is_current(record, film.latest().body, film.duration())
+  }
+
   claim is_faithful(record, film, street)
   claim never panics
 

@@ -1,8 +1,9 @@
 // The record as someone would write it who only watched the tub's legs, a tick at a time. None of
-// this is built: a walk is proved to keep the same record.
+// this is built: a walk is proved to keep the same record, and to end when the watcher says.
 import ./contacts { Contact, Foot, Time }
 import ./energy { Body, Tub }
 import ./street { Street }
+import ./walk { Ending }
 
 // Where this boot stands, if it's on the ground.
 spec fn spot(body: Body, foot: Foot) -> F64? {
@@ -13,22 +14,16 @@ spec fn spot(body: Body, foot: Foot) -> F64? {
 pub spec fn is_down(body: Body, foot: Foot) -> Bool { spot(body, foot) is not none }
 
 // Where this boot came down between two ticks, if it did.
-pub spec fn touchdown(before: Body, after: Body, foot: Foot) -> F64? {
+spec fn touchdown(before: Body, after: Body, foot: Foot) -> F64? {
   if is_down(before, foot) { none } else { spot(after, foot) }
 }
 
-pub spec fn is_caught(before: Body, after: Body, foot: Foot, street: Street) -> Bool {
+spec fn is_caught(before: Body, after: Body, foot: Foot, street: Street) -> Bool {
   touchdown(before, after, foot) is some(x) and street.hazard_at(x) is not none
 }
 
 // The contact that this boot begins between two ticks, if it lands clear.
-pub spec fn begun(
-  before: Body,
-  after: Body,
-  foot: Foot,
-  street: Street,
-  time: Time,
-) -> List<Contact> {
+spec fn begun(before: Body, after: Body, foot: Foot, street: Street, time: Time) -> List<Contact> {
   x = touchdown(before, after, foot) else return []
   if is_caught(before, after, foot, street) { return [] }
   other: Foot = if foot == :left { :right } else { :left }
@@ -36,7 +31,7 @@ pub spec fn begun(
 }
 
 // A contact lasts until the first tick at which its boot is off the ground.
-pub spec fn carried_on(contact: Contact, after: Body, time: Time) -> Contact {
+spec fn carried_on(contact: Contact, after: Body, time: Time) -> Contact {
   if contact.lifted is none and not is_down(after, contact.foot) {
     Contact { ..contact, lifted: time }
   } else {
@@ -69,4 +64,28 @@ pub spec fn written_down(frames: [Tub], street: Street) -> List<Contact> {
     street,
     2 * last,
   )
+}
+
+// No boot was caught in this tick, and the tub is still short of the finish line.
+spec fn is_uneventful(before: Body, after: Body, street: Street) -> Bool {
+  not (after.hip.x >= street.length)
+    and every foot: Foot { not is_caught(before, after, foot, street) }
+}
+
+// A walk ends as soon as a boot is caught or the tub is over the line, and says which it was.
+pub spec fn is_rightly_ended(frames: [Tub], ending: Ending, street: Street) -> Bool {
+  last = frames.size - 1
+  if last < 1 { return false }
+  (before, after) = (frames[last - 1].body, frames[last].body)
+  goes_on(frames[..last], street) and match ending {
+    :caught(hazard, foot, x) =>
+      identical(touchdown(before, after, foot), some(x)) and street.hazard_at(x) == some(hazard)
+    :arrived => after.hip.x >= street.length
+      and every foot: Foot { not is_caught(before, after, foot, street) }
+    else => is_uneventful(before, after, street) or street.length <= 0.0
+  }
+}
+
+pub spec fn goes_on(frames: [Tub], street: Street) -> Bool {
+  every i in 1..frames.size { is_uneventful(frames[i - 1].body, frames[i].body, street) }
 }
