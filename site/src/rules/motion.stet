@@ -50,11 +50,18 @@ pub fn tumbled(body: Body, street: Street, grip: F64) -> Body {
     velocity = if is_afloat(street, hip.x) {
       Vector { x: velocity.x * (1.0 - 1.5 * tick) }
     } else {
-      skidded(velocity, street.slope_at(hip.x), grip)
+      // It goes by the ground that it's on, since a skid may leave it short of the slipway's lip.
+      skidded(velocity, street.slope_at(body.hip.x), grip)
     }
 
     hip.x = body.hip.x + velocity.x * tick
     hip.y = resting_height(street, hip.x)
+
+    // The face of a curb stops it, since nothing could lift it onto the pavement.
+    if street.is_road(body.hip.x) and not street.is_road(hip.x) and hip.y > body.hip.y {
+      hip = body.hip
+      velocity = Vector {}
+    }
   }
 
   Body { hip, velocity, left: :slack, right: :slack }

@@ -50,8 +50,10 @@ pub fn Street.hazard_at(self, x: F64) -> Hazard? {
   none
 }
 
+pub fn Street.is_road(self, x: F64) -> Bool { @crossings.any(road => road.has(x)) }
+
 pub fn Street.height_at(self, x: F64) -> F64 {
-  dip = if @crossings.any(road => road.has(x)) { curb_height } else { 0.0 }
+  dip = if @is_road(x) { curb_height } else { 0.0 }
   slipway = max(x - @length - quay_length, 0.0) * slipway_slope
   -@slope * x - dip - slipway
 }

@@ -1,4 +1,5 @@
 import ./street { Stretch }
+import ./streets { Place }
 
 const plain = Street { slope: 0.2, length: 16.0 }
 const strolling = Setup { angle: 180, stiffness: 120, shove: 12 }
@@ -81,12 +82,57 @@ const rough = Street {
   drains: [Stretch { from: 5.0, to: 5.2 }],
 }
 
-// The energy check mustn't be what makes the walk look right.
-test "while the tub walks, the laws of motion never ask for energy that it hasn't got" (
+// The first time at which the tub didn't do as the laws of motion said. The energy check mustn't be
+// what makes a walk look right, on its legs or off them.
+fn first_refusal(street: Street, setup: Setup) -> Int? {
+  walk = Walk(street, setup)
+  grip = if walk.ending == :arrived { wet_grip } else { dry_grip }
+  for time in tick_ms..=Int(walk.duration()) by tick_ms {
+    before = walk.tub_at(time - tick_ms).body
+    proposed = if time <= walk.ended {
+      landed = walk.contacts_by(time - tick_ms)
+      motion.walked(before, setup, street, landed[landed.size - 1].foot)
+    } else {
+      motion.tumbled(before, street, grip)
+    }
+
+    if walk.tub_at(time).body != proposed { return time }
+  }
+
+  none
+}
+
+test "the laws of motion never ask for energy that the tub hasn't got" (
+  place: Place,
   setup: Setup,
 ) {
-  walk = Walk(rough, setup)
-  expect walk.tub_at(walk.ended).body.velocity != Vector {}
+  expect first_refusal(place.street(), setup) is none
+}
+
+test "nor do they on a made-up street, rough or flat" (setup: Setup) {
+  expect first_refusal(rough, setup) is none
+  expect first_refusal(flat, setup) is none
+}
+
+test "a tub that skids into a curb stops at its foot, with no help from the energy check" {
+  (street, setup) = (Place.tepid.street(), Setup { angle: 100, stiffness: 115, shove: 31 })
+  expect first_refusal(street, setup) is none
+
+  // The road ends at 6 m, where the pavement is 1.05 m down. The hip lies 6 cm above the road.
+  walk = Walk(street, setup)
+  last = walk.tub_at(walk.duration()).body
+  expect 5.99 < last.hip.x < 6.0 and last.hip.y.is_near(-1.05 - 0.07 + 0.06, 0.002)
+  expect last.velocity == Vector {}
+}
+
+test "a tub that comes down on the lip of the slipway slides on without stopping" {
+  (street, setup) = (Place.lather.street(), Setup { angle: 185, stiffness: 110, shove: 10 })
+  expect first_refusal(street, setup) is none
+
+  walk = Walk(street, setup)
+  for time in Int(walk.ended)..Int(walk.crashed) by tick_ms {
+    expect walk.tub_at(time).body.velocity.x > 1.0
+  }
 }
 
 test "the record has a boot down just when the film does" (setup: Setup) {
