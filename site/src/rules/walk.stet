@@ -17,8 +17,8 @@ const longest_walk_ms = 60_000
 const tumble_ms = 3000
 
 // Enamel grips the pavement, but not the wet quay.
-const dry_grip = 0.6
-const wet_grip = 0.03
+pub const dry_grip = 0.6
+pub const wet_grip = 0.03
 
 pub type Ending =
   | arrived
