@@ -1,5 +1,8 @@
 import test_tabs { BrowserTab, css, wait }
-import ../helpers { open_page, set_dials }
+import ../helpers { open_page, play_through, set_dials }
+import ../rules/setup { Setup }
+import ../rules/streets { Place }
+import ../rules/walk { Walk }
 
 with test_tabs
 
@@ -61,4 +64,16 @@ test "what it has is its motion and its springs together" {
     share_of_bar(tab, "springs").to_float() else 0.0,
   )
   expect stored >= 0.03 and (kept / max(received, 600.0)).is_near(moving + stored, 0.012)
+}
+
+test "on the way down, it has been given just its shove and its drop so far" {
+  tab = play_through("lather", 155, 115, 23)
+  walk = Walk(Place.lather.street(), Setup { angle: 155, stiffness: 115, shove: 23 })
+  for time in [200, 1500, 4000] {
+    tab.type("Rewind", "{time}")
+
+    // The shove is half of 80 kg times 2.3 m/s squared.
+    joules = 211.6 + 784.8 * (1.0 - walk.tub_at(time).body.hip.y)
+    expect F64(figures(tab)[0]).is_near(joules, 0.5)
+  }
 }

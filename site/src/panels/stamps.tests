@@ -1,5 +1,6 @@
 import test_tabs { BrowserTab, css, wait }
-import ../helpers { choose_street, dials, ending, open_page, score, set_dials }
+import ../helpers { choose_street, dials, ending, open_page, play_through, score, set_dials }
+import ../rules/streets { Place }
 
 with test_tabs
 
@@ -55,6 +56,36 @@ test "a stamp plays its walk again" {
   wait(8s)
   expect dials(tab) == ["15.5°", "11.5 kN/m", "2.3 m/s"]
   expect ending(tab)[0] == "It galloped to the sea!"
+}
+
+// How many stamps each street's tab says that it has.
+fn tallies(tab: BrowserTab) -> List<Text?> {
+  Place.all.map(place => tab.attribute(css("#street-{place.name} + .pips"), "aria-label"))
+}
+
+test "a stamp goes to the street that was walked, and to no other" {
+  tab = play_through("steam", 215, 65, 19)
+  expect ending(tab)[2..]
+    == ["New stamp! That's 1 of 18.", "Can you make it limp? Try long strides."]
+  expect won(tab) == ["Stroll"]
+  expect tallies(tab) == [0, 0, 0, 1, 0, 0].map(count => some("{count} of 3 stamps"))
+  choose_street(tab, "Lather Lane")
+  expect won(tab).is_empty()
+}
+
+test "a stamp on a later street plays its own walk again" {
+  tab = play_through("steam", 175, 160, 30)
+  set_dials(tab, 270, 200, 4)
+  tab.click("Watch your gallop again")
+  wait(4s)
+  expect dials(tab) == ["17.5°", "16.0 kN/m", "3.0 m/s"]
+  expect ending(tab)[0] == "It galloped to the sea!" and score(tab)[2] == "16.0 m"
+}
+
+test "a stagger to the sea is told why it has no stamp" {
+  tab = play_through("lather", 190, 165, 6)
+  expect ending(tab)[0] == "It staggered to the sea!" and won(tab).is_empty()
+  expect ending(tab)[2] == "No gait lasted for most of the way, so there's no stamp."
 }
 
 test "two tabs that win at once keep both stamps" {
