@@ -13,6 +13,23 @@ pub data Spell { gait: Gait, from: F64, to: F64 }
 pub data Trail { prints: List<Print> = [], spells: List<Spell> = [], mishap: F64? = none }
 
 pub fn of(walk: Walk, time: Int) -> Trail {
+  // There's a print for each landing so far, and it's solid just if the score counts it.
+  spec so_far = walk.contacts_by(time)
+  claim result.prints.size == so_far.size
+  claim every at, print in result.prints {
+    print.foot == so_far[at].foot
+      and identical(print.x, so_far[at].x)
+      and print.is_hop == (at > 0 and not is_step(so_far, at))
+  }
+
+  // It's marked where the boot was caught or the tub gave way, and not where the skid ended.
+  claim identical(result.mishap, match walk.ending {
+    _ if time < walk.ended => none
+    :arrived => none
+    :caught(_, _, x) => some(x)
+    else => some(walk.tub_at(walk.ended).body.hip.x)
+  })
+
   contacts = walk.contacts_by(time)
   Trail {
     prints: prints(contacts),

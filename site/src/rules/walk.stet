@@ -1,6 +1,6 @@
 // One whole walk. Nobody can touch the tub once it's let go, so the walk is worked out at once, and
 // the page plays it back.
-import ./contacts { Contact, Foot, Time, is_in_order }
+import ./contacts { Contact, Foot, Time, is_in_order, is_step }
 import ./energy { Body, Tub, allowance, is_just_shoved, unearned }
 import ./gait { Gait, gait_at }
 import ./motion { tick_ms }
@@ -251,6 +251,9 @@ pub fn Walk.tub_at(self, time: Int) -> read Tub {
 pub fn Walk.contacts_by(self, time: Int) -> [Contact] {
   claim result.size <= @contacts.size and identical(result, @contacts[..result.size])
   claim every at, contact in @contacts { (at < result.size) == (contact.landed <= time) }
+
+  // What's shown as a step on the way is one at the end, and what's shown as a hop stays a hop.
+  claim every at in 0..result.size { is_step(result, at) == is_step(@contacts, at) }
 
   // From the ending on, the score counts the same record as the card.
   claim if time >= @ended { identical(result, @contacts[..]) }
