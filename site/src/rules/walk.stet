@@ -82,6 +82,7 @@ pub fn Walk.new(street: Street, setup: Setup) -> Walk {
     and identical(result.contacts, written_down(result.film.frames[..result.ended / 2 + 1], street))
 
   claim is_rightly_ended(result.film.frames[..result.ended / 2 + 1], result.ending, street)
+
   claim result.setup() == setup
   claim is_just_shoved(result.tub_at(0).body, setup)
 
@@ -135,8 +136,9 @@ fn walk_to_ending(edit film: Film, edit record: List<Contact>, street: Street) -
   claim is_faithful(record, film, street)
 
   loop {
+    // The record keeps up with the film, a tick at a time.
     invariant is_current(record, film.latest().body, film.duration())
-    invariant is_faithful(record, film, street)
+      and is_faithful(record, film, street)
     invariant goes_on(film.frames, street)
     decreases longest_walk_ms - film.duration()
 
