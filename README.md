@@ -16,6 +16,10 @@ It's written in Stet, whose pages are experimental. It has been tried only in Ch
     stet test           # runs the tests, some of them in Chromium
     stet release        # writes the site to site/dist
 
+After a change to the physics or the streets, also try every walk, which `stet test` doesn't:
+
+    stet run --release slow/every_walk.stet
+
 ## How it walks
 
 The tub is a single mass of 80 kg on two weightless, damped springs. When one boot lands, the other
@@ -44,30 +48,50 @@ The rules that the brief doesn't give:
 - From the moment that the tub reaches the sea, the score gives the whole walk's gait, as the card does.
   Before that moment, also after a rewind, and on a walk that fails, it gives the gait of the last four
   landings. The caption of the contacts chart always speaks of the last four.
+- A tub that has fallen and skids into a curb stops at its foot.
 - A stamp stays in the album, even if the walk that won it wouldn't win it today.
 - Turning a dial during a walk carries the tub back to the top.
 
 ## The rules, and how they're kept
 
+**The record is true to the legs.** Steps and gaits are both read from a record of contacts. It's
+proved, for any street and dials, that the record has each landing and lift that the simulated legs
+made until the walk ended, with its boot, time and place, and nothing else. That covers jumps and
+caught boots. It's also proved that the record is in time order, and that the part given out for a moment
+of the playback is just the landings made by then (`rules/walk.stet`, `rules/watcher.stet`). When a leg
+lands or lifts is up to the motion, which is only tested.
+
 **Steps are counted only when the feet land alternately.** It's proved that the count is the number
 of recorded landings by one boot alone that follow one by the other boot alone. It's never more than
 twice either foot's contacts, so hopping can't run it up, and a tub that only jumps on both boots scores
-nothing (`rules/contacts.stet`).
+nothing (`rules/contacts.stet`). Playing on never turns a step into a hop or a hop into a step, and
+but for the starting one, a footprint is marked as a hop just when it isn't counted (`rules/trail.stet`).
 
 **The gait is named from the recorded contacts.** The code that names it is given nothing else. It's
-proved to give the names defined above for any record, never to call a hop or a jump anything but a
-stagger, and never to find a gallop without a flight (`rules/gait.stet`). It's also proved that
-swapping left for right in a record changes neither its count nor the gait at any landing. It's only
-tested that the record matches what the legs did, also when one boot of a jump is caught, and that it
-doesn't matter which boot of a jump is listed first.
+proved to give the names defined above for any record, from the fifth landing on, never to call a hop or
+a jump anything but a stagger, and never to find a gallop without a flight (`rules/gait.stet`). It's
+proved that a whole walk has the name of more than half of its named landings, or else is a stagger, and
+that the score's gait is the latest landing's until the tub is at the sea (`rules/walk.stet`). It's also
+proved that swapping left for right in a record changes neither its count nor the gait at any landing.
+It's only tested that it doesn't matter which boot of a jump is listed first.
 
 **The tub never gains energy beyond its first shove and the height it has lost.** This is checked on
 every tick: a move that would gain any energy is refused, and the tub stops dead instead. It's proved
-that nothing gets past that check, so in every recorded tick the energy of motion and of the springs,
-less what the drop has given, is at most the shove's, and at most what it was a tick before
-(`rules/energy.stet`, `rules/walk.stet`). The formulas for those energies are only tested, against
-sums done by hand. It's also only tested that the physics never needs the check while the tub is on
-its legs.
+that a walk keeps the player's dials and starts at the speed of the player's shove, and that nothing gets
+past that check. So in every tick, on its legs or tumbling, the energy of motion and of the springs, less
+what the drop has given, is at most that shove's, and at most what it was a tick before
+(`rules/energy.stet`, `rules/walk.stet`). The proof goes by the textbook's formulas, written out apart
+from the code's, and worked in floating point.
+
+A tub that never moved would keep that rule too. That the physics never needs the check, on its legs or
+in the tumble, is only tested: on a sample of setups by `stet test`, and on all 214,830 settings of street
+and dials by `slow/every_walk.stet`. Those run as native code, and not as the page's JavaScript.
+
+**Endings.** It's proved that working out a walk always ends and never panics, unless memory runs out. A
+walk ends at the first tick in which a boot lands in a drain or on a curbstone, or the tub crosses the
+finish line, if it hasn't fallen or stopped before. It has arrived only if it's over the line with no
+boot caught, and a caught boot's foot, place and hazard are those of a landing in that tick
+(`rules/watcher.stet`, `rules/street.stet`). When it counts as fallen or stopped is only tested.
 
 **Stamps.** It's proved that a walk wins one just when it arrives in a prized gait that the album
 lacks for that street, and that winning one never loses or repeats another (`rules/album.stet`). That
@@ -75,15 +99,18 @@ the page passes it the street that was walked is only tested.
 
 **At the sea, the score, the card and any new stamp name the same gait.** It's proved that from the
 moment of arrival, the gait worked out for the score is the one in the card's headline and on any new
-stamp (`rules/verdict.stet`, `rules/album.stet`). That the page shows those is only tested.
+stamp, and that a walk which fails never gets such a headline (`rules/verdict.stet`, `rules/album.stet`).
 
-Everything else is only tested: the motion, the curbs and drains, that all 18 stamps can be won, the
-page's figures and charts, a few pixels of the picture, links and saving. The moments that make a
-noise are tested, but how they sound isn't.
+The proofs stop at `rules/`. That the page shows their answers is only tested, and so is that the walk
+being played has the dials that are shown (a `tested claim` in `game.stet`).
+
+Everything else is only tested too: the motion, the shape of the ground, that all 18 stamps can be won,
+the charts and the map's stretches of gait, a few pixels of the picture, links and saving. The moments
+that make a noise are tested, but how they sound isn't.
 
 ## The code
 
-All of it is in `site/src`.
+All of the page is in `site/src`.
 
 | | |
 |-|-|
