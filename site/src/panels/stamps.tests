@@ -46,6 +46,15 @@ test "leaving a street halfway down wins nothing on either" {
   expect tab.count(css(".pips .won")) == 0 and ending(tab).is_empty()
 }
 
+// It arrives at 7.48 s, and slides for over half a second more before the splash.
+test "a stamp is won at the line, so leaving before the splash doesn't lose it" {
+  tab = open_page()
+  tab.click("Let go")
+  wait(7800ms)
+  tab.click("Carry it back")
+  expect won(tab) == ["Stroll"]
+}
+
 test "a stamp plays its walk again" {
   tab = open_page()
   set_dials(tab, 155, 115, 23)
