@@ -29,6 +29,18 @@ test "short steps on soft springs fall forward, and long steps fall backward" {
   expect on_plain(270, 200, 4).ending == :fell_backward
 }
 
+// Three seconds after its eighth step it has crept over the top of its leg, and is doing 1.7 m/s.
+test "a tub that teeters on one leg for seconds walks on" {
+  walk = Walk(Place.lather.street(), Setup { angle: 250, stiffness: 155, shove: 26 })
+  expect contacts.count_steps(walk.contacts) > 8
+}
+
+test "a tub that has come to rest on both boots sits down, three seconds after its last landing" {
+  walk = Walk(Place.steam.street(), Setup { angle: 230, stiffness: 105, shove: 23 })
+  expect walk.ending == :stood_still and walk.contacts.last()?.landed == some(walk.ended - 3002)
+  expect walk.tub_at(walk.ended).body.velocity.length() < 0.001
+}
+
 const flat = Street { slope: 0.0, length: 16.0 }
 
 test "with no hill to pay for it, no shove takes the tub to the end" (setup: Setup) {
