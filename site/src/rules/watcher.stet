@@ -73,6 +73,7 @@ spec fn is_uneventful(before: Body, after: Body, street: Street) -> Bool {
 }
 
 // A walk ends as soon as a boot is caught or the tub is over the line, and says which it was.
+// Within its first minute, nothing else ends one while the tub is still up and moving.
 pub spec fn is_rightly_ended(frames: [Tub], ending: Ending, street: Street) -> Bool {
   last = frames.size - 1
   if last < 1 { return false }
@@ -82,8 +83,21 @@ pub spec fn is_rightly_ended(frames: [Tub], ending: Ending, street: Street) -> B
       identical(touchdown(before, after, foot), some(x)) and street.hazard_at(x) == some(hazard)
     :arrived => after.hip.x >= street.length
       and every foot: Foot { not is_caught(before, after, foot, street) }
-    else => is_uneventful(before, after, street) or street.length <= 0.0
+    :fell_forward | :fell_backward => is_uneventful(before, after, street)
+      and after.hip.y - street.height_at(after.hip.x) < 0.5
+      and (ending == :fell_forward) == (after.velocity.x > 0.0)
+    :stood_still => (is_uneventful(before, after, street) or street.length <= 0.0)
+      and (has_stopped(frames) or 2 * last > 60_000)
   }
+}
+
+// It has been slower than 1 cm/s for the last second, or the energy check has stopped it dead.
+spec fn has_stopped(frames: [Tub]) -> Bool {
+  require frames.size >= 2
+
+  last = frames.size - 1
+  identical(frames[last].body.hip, frames[last - 1].body.hip)
+    or (last >= 500 and every i in last - 500..=last { frames[i].body.velocity.length() < 0.01 })
 }
 
 pub spec fn goes_on(frames: [Tub], street: Street) -> Bool {
