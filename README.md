@@ -48,6 +48,8 @@ The rules that the brief doesn't give:
 - From the moment that the tub reaches the sea, the score gives the whole walk's gait, as the card does.
   Before that moment, also after a rewind, and on a walk that fails, it gives the gait of the last four
   landings. The caption of the contacts chart always speaks of the last four.
+- The tub has fallen once its hip is within half a meter of the street. It sits down once it has gone
+  three seconds without a landing, and has been slower than 1 cm/s for the last of them.
 - A tub that has fallen and skids into a curb stops at its foot.
 - A stamp stays in the album, even if the walk that won it wouldn't win it today.
 - Turning a dial during a walk carries the tub back to the top.
@@ -91,7 +93,9 @@ and dials by `slow/every_walk.stet`. Those run as native code, and not as the pa
 walk ends at the first tick in which a boot lands in a drain or on a curbstone, or the tub crosses the
 finish line, if it hasn't fallen or stopped before. It has arrived only if it's over the line with no
 boot caught, and a caught boot's foot, place and hazard are those of a landing in that tick
-(`rules/watcher.stet`, `rules/street.stet`). When it counts as fallen or stopped is only tested.
+(`rules/watcher.stet`, `rules/street.stet`). It has fallen only if its hip is within half a meter of the
+street. It has sat down only if it has been at rest for a second, the energy check has stopped it, or a
+minute has passed. That it does fall or sit as soon as it should is only tested.
 
 **Stamps.** It's proved that a walk wins one just when it arrives in a prized gait that the album
 lacks for that street, and that winning one never loses or repeats another (`rules/album.stet`). That

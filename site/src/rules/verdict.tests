@@ -22,5 +22,7 @@ test "each other ending has its own words" {
   expect said(plain, 180, 120, 12) == "It strolled to the sea! That took 15 steps and 7.5 seconds."
   expect said(plain, 100, 60, 4).starts_with("It fell on its nose.")
   expect said(plain, 270, 200, 4).starts_with("It toppled backward.")
-  expect said(plain, 260, 85, 8).starts_with("It sat down.")
+  expect said(plain, 260, 85, 8).starts_with("It toppled backward.")
+  expect said(Street { ..plain, slope: 0.25 }, 230, 105, 23)
+    == "It sat down. After 2 steps, it had no speed left."
 }

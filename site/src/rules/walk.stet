@@ -7,12 +7,18 @@ import ./motion { tick_ms }
 import ./setup { Setup }
 import ./street { Hazard, Street }
 import ./vector { Vector }
-import ./watcher { a_tick_later, goes_on, is_down, is_rightly_ended, written_down }
+import ./watcher { a_tick_later, goes_on, has_collapsed, is_down, is_rightly_ended, written_down }
 
 // With its hip this close to the street, the tub has fallen over.
 const lowest_hip = 0.5
 
+// It sits down once it has gone this long without a landing, and has come to rest.
 const longest_pause_ms = 3000
+
+// A tub that teeters is still for a moment too, so to be at rest it has to stay slow for a while.
+const resting_speed = 0.01
+const resting_ticks = 1000 / tick_ms
+
 const longest_walk_ms = 60_000
 const tumble_ms = 3000
 
@@ -47,6 +53,11 @@ fn Film.duration(self) -> Time {
   claim result == 2 * (@frames.size - 1)
 
   (@frames.size - 1) * tick_ms
+}
+
+fn Film.is_at_rest(self) -> Bool {
+  first = @frames.size - 1 - resting_ticks
+  first >= 0 and @frames[first..].all(tub => tub.body.velocity.length() < resting_speed)
 }
 
 // Adds a tick. If the tub can't pay for the move, it stops dead instead and this returns false.
@@ -185,11 +196,21 @@ fn walk_a_tick(edit film: Film, edit record: List<Contact>, street: Street) -> E
   time = film.duration()
   if record_boots(edit record, before, body, street, time) is some(caught) { return caught }
   if body.hip.x >= street.length { return :arrived }
+  collapse(film, street, last.landed)
+}
+
+// How the walk ends, if the tub has fallen over or come to a stop.
+fn collapse(film: Film, street: Street, last_landed: Time) -> Ending? {
+  claim if result is some(ending) { has_collapsed(film.frames, ending, street) }
+  claim result is not none or film.duration() <= longest_walk_ms
+
+  (body, time) = (film.latest().body, film.duration())
   if body.hip.y - street.height_at(body.hip.x) < lowest_hip {
     return if body.velocity.x > 0.0 { :fell_forward } else { :fell_backward }
   }
 
-  if time - last.landed > longest_pause_ms or time > longest_walk_ms { :stood_still } else { none }
+  has_settled = time - last_landed > longest_pause_ms and film.is_at_rest()
+  if has_settled or time > longest_walk_ms { :stood_still } else { none }
 }
 
 // Records the boots that landed or lifted in this tick, and returns an ending if one was caught.

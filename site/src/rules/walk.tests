@@ -32,7 +32,12 @@ test "short steps on soft springs fall forward, and long steps fall backward" {
 // Three seconds after its eighth step it has crept over the top of its leg, and is doing 1.7 m/s.
 test "a tub that teeters on one leg for seconds walks on" {
   walk = Walk(Place.lather.street(), Setup { angle: 250, stiffness: 155, shove: 26 })
-  expect contacts.count_steps(walk.contacts) > 8
+  expect walk.ending is :caught(:drain, _, _)
+}
+
+test "a gallop with a long teeter in it can still reach the sea" {
+  walk = Walk(Place.lather.street(), Setup { angle: 145, stiffness: 215, shove: 14 })
+  expect walk.ending == :arrived and walk.gait() == some(:gallop)
 }
 
 test "a tub that has come to rest on both boots sits down, three seconds after its last landing" {

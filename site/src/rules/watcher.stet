@@ -83,21 +83,32 @@ pub spec fn is_rightly_ended(frames: [Tub], ending: Ending, street: Street) -> B
       identical(touchdown(before, after, foot), some(x)) and street.hazard_at(x) == some(hazard)
     :arrived => after.hip.x >= street.length
       and every foot: Foot { not is_caught(before, after, foot, street) }
-    :fell_forward | :fell_backward => is_uneventful(before, after, street)
-      and after.hip.y - street.height_at(after.hip.x) < 0.5
-      and (ending == :fell_forward) == (after.velocity.x > 0.0)
-    :stood_still => (is_uneventful(before, after, street) or street.length <= 0.0)
-      and (has_stopped(frames) or 2 * last > 60_000)
+    else => (is_uneventful(before, after, street) or street.length <= 0.0)
+      and has_collapsed(frames, ending, street)
+  }
+}
+
+// A tub has fallen once its hip is within half a meter of the street. It falls the way it's moving.
+pub spec fn has_collapsed(frames: [Tub], ending: Ending, street: Street) -> Bool {
+  opaque
+
+  last = frames.size - 1
+  if last < 0 { return false }
+  body = frames[last].body
+  is_low = body.hip.y - street.height_at(body.hip.x) < 0.5
+  match ending {
+    :fell_forward => is_low and body.velocity.x > 0.0
+    :fell_backward => is_low and not (body.velocity.x > 0.0)
+    :stood_still => has_stopped(frames) or 2 * last > 60_000
+    else => false
   }
 }
 
 // It has been slower than 1 cm/s for the last second, or the energy check has stopped it dead.
 spec fn has_stopped(frames: [Tub]) -> Bool {
-  require frames.size >= 2
-
   last = frames.size - 1
-  identical(frames[last].body.hip, frames[last - 1].body.hip)
-    or (last >= 500 and every i in last - 500..=last { frames[i].body.velocity.length() < 0.01 })
+  (last >= 500 and every tub in frames[last - 500..] { tub.body.velocity.length() < 0.01 })
+    or (last >= 1 and identical(frames[last].body.hip, frames[last - 1].body.hip))
 }
 
 pub spec fn goes_on(frames: [Tub], street: Street) -> Bool {
