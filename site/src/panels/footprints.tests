@@ -56,3 +56,13 @@ test "the map has each crossing, with a curb on both sides" {
   expect places(tab, ".patch.road", 14.0) == ["4.7"]
   expect places(tab, ".patch.drain", 14.0) == ["8.7", "11.5"]
 }
+
+test "the keyboard can find out just where a boot landed" {
+  tab = play_through("lather", 180, 120, 12)
+  tab.focus("Fast forward")
+
+  // That passes the stroll's label and three prints.
+  for _ in 0..5 { tab.press("tab") }
+  wait(500ms)
+  expect tab.is_visible("right at 2.28 m")
+}

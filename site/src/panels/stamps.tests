@@ -131,3 +131,11 @@ test "pointing at a missing stamp gives a hint" {
   wait(500ms)
   expect tab.is_visible("Try short strides on stiff springs.")
 }
+
+test "so does reaching it with the keyboard" {
+  tab = open_page()
+  tab.focus(css("[role=tabpanel]"))
+  tab.press("tab")
+  wait(500ms)
+  expect tab.is_visible("Try middling strides on softer springs.")
+}
