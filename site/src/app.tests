@@ -1,5 +1,5 @@
-import test_tabs { css, open_blank_tab, wait }
-import ./helpers { dials, ending, open_page, score, set_dials }
+import test_tabs { becomes_true, css, open_blank_tab, role, wait }
+import ./helpers { dials, ending, open_page, play_through, score, set_dials }
 
 with test_tabs
 
@@ -58,6 +58,26 @@ test "on a phone it all fits, and the ending doesn't move the dials" {
   wait(3s)
   expect ending(tab)[0] == "It fell on its nose."
   expect tab.bounding_box("Shove") == before and not tab.overflows_horizontally(css("html"))
+}
+
+// A second try at this short walk puts every kind of mark on the map.
+test "the Tab key shows every tip that the pointer can" {
+  set_time_limit(120s)
+  tab = play_through("lather", 225, 190, 14)
+  tab.click("Go again")
+  wait(2s)
+
+  var shown = 0
+  tab.focus(css("[role=tab][aria-selected=true]"))
+  for _ in 0..tab.count(css("button, input, [tabindex]")) {
+    tab.press("tab")
+    if tab.count(css("main :focus:not([role=tab])")) == 0 { break }
+    tip = tab.attribute(css(":focus"), "data-tip") else continue
+    expect becomes_true(1s, () => tab.texts(role(:tooltip)) == [tip])
+    shown += 1
+  }
+
+  expect shown == tab.count(css("[data-tip], [title]")) and shown > 20
 }
 
 test "it survives being poked at random" {
