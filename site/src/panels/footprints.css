@@ -12,7 +12,8 @@
 .spell { position: absolute; inset-block: 0; container-type: inline-size; border-bottom: 3px solid var(--gait); color: var(--gait); font-size: 0.75rem; font-weight: 700; line-height: 15px; text-align: center }
 @container (width < 2.8rem) { .spell span { visibility: hidden } }
 
-.map { position: relative; height: 54px; overflow: hidden; border-radius: 8px; background: #ece2cf }
+/* It's clipped, since a box that only hid its overflow would scroll to a mark that has the focus. */
+.map { position: relative; height: 54px; overflow: clip; border-radius: 8px; background: #ece2cf }
 .map i, .map b { position: absolute }
 .patch { inset-block: 0; min-width: 2px; background: var(--mark) }
 .tub { inset-block: 0; border-left: 1.5px dashed #26304a80 }

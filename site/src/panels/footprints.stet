@@ -32,6 +32,7 @@ pub view Footprints(children: view()) {
       for i, spell in game.trail.spells key i {
         <span
           class="spell gait-{spell.gait.name}"
+          tabindex="0"
           data-tip={spell.gait.title}
           style.left="{across(spell.from)}%"
           style.width="{across(spell.to) - across(spell.from)}%"
@@ -42,7 +43,7 @@ pub view Footprints(children: view()) {
     </div>
     <div
       class="map"
-      role="img"
+      role="group"
       aria-label="A map of the street with {game.trail.prints.size.with_noun("footprint", "footprints")}"
     >
       for i, road in game.street.crossings key i { <Patch kind="road" stretch={road}/> }
@@ -52,8 +53,8 @@ pub view Footprints(children: view()) {
         kind="sea"
         stretch={Stretch { from: game.street.length, to: game.street.length + margin }}
       />
-      <div class="last"><Marks trail={game.last_trail}/></div>
-      <div class="now"><Marks trail={game.trail}/></div>
+      <div class="last" role="group" aria-label="Last try"><Marks trail={game.last_trail}/></div>
+      <div class="now" role="group" aria-label="This try"><Marks trail={game.trail}/></div>
       <i class="tub" style.left="{across(game.tub.body.hip.x)}%"></i>
     </div>
   </section>
@@ -72,12 +73,23 @@ view Marks(trail: Trail) {
     <i
       class="print {print.foot.name}"
       class.hop={print.is_hop}
+      role="img"
+      aria-label={describe(print)}
+      tabindex="0"
       data-tip={describe(print)}
       style.left="{across(print.x)}%"
     ></i>
   }
   if trail.mishap is some(x) {
-    <b class="mishap" data-tip="It went wrong at {x.to_fixed(2)} m" style.left="{across(x)}%">
+    tip = "It went wrong at {x.to_fixed(2)} m"
+    <b
+      class="mishap"
+      role="img"
+      aria-label={tip}
+      tabindex="0"
+      data-tip={tip}
+      style.left="{across(x)}%"
+    >
       "×"
     </b>
   }

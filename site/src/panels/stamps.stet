@@ -58,7 +58,7 @@ pub view Goal() {
               {gait.title}
             </button>
           } else {
-            <span class="stamp" data-tip={hint(gait)}>{gait.title}</span>
+            <span class="stamp" tabindex="0" data-tip={hint(gait)}>{gait.title}</span>
           }
         </li>
       }
