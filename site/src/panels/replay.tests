@@ -1,5 +1,5 @@
 import test_tabs { css, wait }
-import ../helpers { ending, open_page, score }
+import ../helpers { ending, open_page, play_through, score }
 
 with test_tabs
 
@@ -54,4 +54,13 @@ test "a try that was rewound still leaves its whole trail" {
   tab.type("Rewind", "0")
   tab.click("Carry it back")
   expect tab.count(css(".last .print")) == 16
+}
+
+// It lasts 9.012 s with its tumble, which is between two of the slider's notches.
+test "a walk that was wound on to its end is replayed by Play" {
+  tab = play_through("lather", 185, 130, 30)
+  tab.press_in("Rewind", "home")
+  tab.press_in("Rewind", "end")
+  tab.click("Play")
+  expect score(tab)[0] == "0"
 }
