@@ -1,4 +1,4 @@
-import test_tabs { css, wait }
+import test_tabs { becomes_true, css, wait }
 import ../helpers { ending, open_page, play_through, score }
 
 with test_tabs
@@ -63,4 +63,21 @@ test "a walk that was wound on to its end is replayed by Play" {
   tab.press_in("Rewind", "end")
   tab.click("Play")
   expect score(tab)[0] == "0"
+}
+
+// These walks end 0, 2, 4 and so on to 18 ms past a notch.
+test "the slider reaches the moment at which playing stops, however long the walk" {
+  set_time_limit(120s)
+  tab = open_page("/?angle=100&stiffness=60")
+  tab.click("Fast forward")
+  for shove in [17, 13, 12, 23, 11, 5, 22, 16, 10, 19] {
+    tab.type("Shove", "{shove}")
+    tab.click("Let go")
+    expect becomes_true(3s, () => tab.is_visible("Play"))
+    stopped = tab.attribute("Rewind", "aria-valuetext")
+    tab.press_in("Rewind", "home")
+    expect tab.attribute("Rewind", "aria-valuetext") == some("0.00 seconds")
+    tab.press("end")
+    expect tab.attribute("Rewind", "aria-valuetext") == stopped
+  }
 }
