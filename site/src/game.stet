@@ -94,7 +94,8 @@ pub fn pause_or_play() {
 }
 
 pub fn seek(milliseconds: Int) {
-  @playhead = F64(milliseconds)
+  current = @walk else return
+  @playhead = F64(min(milliseconds, current.duration()))
   @is_playing = false
 }
 

@@ -2,6 +2,11 @@
 import icons { Icon }
 import ../game { Speed }
 
+const notch_ms = 20
+
+// A slider stops only at its notches, so its last one mustn't fall short of the walk's end.
+live last_notch = Int(game.walk?.duration() else 0).ceil_div(notch_ms) * notch_ms
+
 pub view Replay() {
   <div class="replay">
     <button
@@ -18,8 +23,8 @@ pub view Replay() {
       aria-label="Rewind"
       aria-valuetext="{(F64(game.time) / 1000.0).to_fixed(2)} seconds"
       min="0"
-      max={Int(game.walk?.duration() else 0)}
-      step="20"
+      max={@last_notch}
+      step={notch_ms}
       disabled={not game.has_ended}
       value={if game.has_ended { game.time } else { 0 }}
       on.input={game.seek(value)}
