@@ -1,4 +1,4 @@
-import test_tabs { becomes_true, css, open_blank_tab, role, wait }
+import test_tabs { BoundingBox, becomes_true, css, open_blank_tab, role, wait }
 import ./helpers { dials, ending, open_page, play_through, score, set_dials }
 
 with test_tabs
@@ -58,6 +58,16 @@ test "on a phone it all fits, and the ending doesn't move the dials" {
   wait(3s)
   expect ending(tab)[0] == "It fell on its nose."
   expect tab.bounding_box("Shove") == before and not tab.overflows_horizontally(css("html"))
+}
+
+fn overlaps(a: BoundingBox, b: BoundingBox) -> Bool {
+  a.x < b.x + b.width and b.x < a.x + a.width and a.y < b.y + b.height and b.y < a.y + a.height
+}
+
+test "on a phone the score can still be read once a boot has gone down a drain" {
+  tab = play_through("loofah", 180, 120, 12)
+  tab.resize(360, 740)
+  expect not overlaps(tab.bounding_box(css(".ending")), tab.bounding_box(css(".score")))
 }
 
 // A second try at this short walk puts every kind of mark on the map.
