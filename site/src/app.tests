@@ -70,6 +70,20 @@ test "on a phone the score can still be read once a boot has gone down a drain" 
   expect not overlaps(tab.bounding_box(css(".ending")), tab.bounding_box(css(".score")))
 }
 
+// A stagger to the sea has the wordiest card.
+test "no card or panel covers another, in a window of any size" {
+  set_time_limit(120s)
+  tab = play_through("lather", 190, 165, 6)
+  for width in [320, 390, 699, 700, 999, 1000, 1180, 1920] {
+    for height in [360, 1080] {
+      tab.resize(width, height)
+      boxes = tab.bounding_boxes(css(".masthead, .score, .goal, .ending, .panel"))
+      expect boxes.size == 8
+      for at, box in boxes { expect not boxes[..at].any(other => overlaps(box, other)) }
+    }
+  }
+}
+
 // A second try at this short walk puts every kind of mark on the map.
 test "the Tab key shows every tip that the pointer can" {
   set_time_limit(120s)
