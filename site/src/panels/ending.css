@@ -8,8 +8,8 @@ button { justify-self: start }
 @keyframes arrive { from { opacity: 0; transform: translateY(10px) } }
 @media (prefers-reduced-motion: reduce) { .ending { animation: none } }
 
-/* It stays over the picture, since a card in the flow would shift the dials under a finger. */
+/* It stays over the picture, below the score, since a card in the flow would shift the dials under a finger. */
 @media (width < 700px) {
-  .ending { inset: 6px 6px auto; gap: 3px; width: auto; padding: 8px 12px 10px; font-size: 0.8rem }
+  .ending { inset: calc(2rem + 16px) 6px auto; gap: 3px; width: auto; padding: 8px 12px 10px; font-size: 0.8rem }
   h2 { font-size: 1.15rem }
 }
