@@ -1,3 +1,14 @@
+type AngleNotch = Int where 20 <= it <= 54
+type StiffnessNotch = Int where 12 <= it <= 44
+
+// Any setup, for a test to generate. A Setup that's generated directly nearly always has a dial at
+// one of its ends, and so hardly ever walks far.
+pub data Notches { angle: AngleNotch, stiffness: StiffnessNotch, shove: Shove }
+
+pub fn Notches.setup(self) -> Setup {
+  Setup { angle: 5 * @angle, stiffness: 5 * @stiffness, shove: @shove }
+}
+
 const middling = Setup { angle: 185, stiffness: 120, shove: 9 }
 
 test "a setup reads in its own units" {

@@ -2,7 +2,7 @@ import ./energy { Body }
 import ./gait { Gait }
 import ./leg { Leg }
 import ./motion
-import ./setup { Setup }
+import ./setup { Notches, Setup }
 import ./walk { Walk }
 
 // These were found by trying every setup on every street.
@@ -40,7 +40,8 @@ test "the opening setup walks the first street, and no other" (place: Place) {
   expect (Walk(place.street(), setup.opening).ending == :arrived) == (place == :lather)
 }
 
-test "any setup on any street comes to an honest end" (place: Place, setup: Setup) {
+test "any setup on any street comes to an honest end" (place: Place, notches: Notches) {
+  setup = notches.setup()
   street = place.street()
   walk = Walk(street, setup)
   expect walk.ended < 20_000 and walk.ended < walk.crashed < walk.duration()
@@ -60,8 +61,9 @@ fn stored(spring: Leg, body: Body, setup: Setup) -> F64 {
 // This does its own sums, on the floats that the program really works out.
 test "the tub's speed and its springs are always paid for by its shove and its drop" (
   place: Place,
-  setup: Setup,
+  notches: Notches,
 ) {
+  setup = notches.setup()
   walk = Walk(place.street(), setup)
   shove = 0.4 * F64(setup.shove * setup.shove)
   var before = shove, most_stored = 0.0

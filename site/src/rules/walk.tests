@@ -1,3 +1,4 @@
+import ./setup { Notches }
 import ./street { Stretch }
 import ./streets { Place }
 
@@ -48,7 +49,8 @@ test "a tub that has come to rest on both boots sits down, three seconds after i
 
 const flat = Street { slope: 0.0, length: 16.0 }
 
-test "with no hill to pay for it, no shove takes the tub to the end" (setup: Setup) {
+test "with no hill to pay for it, no shove takes the tub to the end" (notches: Notches) {
+  setup = notches.setup()
   expect Walk(flat, setup).ending != :arrived
 }
 
@@ -121,12 +123,14 @@ fn first_refusal(street: Street, setup: Setup) -> Int? {
 
 test "the laws of motion never ask for energy that the tub hasn't got" (
   place: Place,
-  setup: Setup,
+  notches: Notches,
 ) {
+  setup = notches.setup()
   expect first_refusal(place.street(), setup) is none
 }
 
-test "nor do they on a made-up street, rough or flat" (setup: Setup) {
+test "nor do they on a made-up street, rough or flat" (notches: Notches) {
+  setup = notches.setup()
   expect first_refusal(rough, setup) is none
   expect first_refusal(flat, setup) is none
 }
@@ -152,7 +156,8 @@ test "a tub that comes down on the lip of the slipway slides on without stopping
   }
 }
 
-test "the record has a boot down just when the film does" (setup: Setup) {
+test "the record has a boot down just when the film does" (notches: Notches) {
+  setup = notches.setup()
   walk = Walk(rough, setup)
   for time in 0..Int(walk.ended) by tick_ms {
     for foot in Foot.all {
@@ -197,7 +202,8 @@ fn watched(street: Street, walk: Walk) -> (Int, Int) {
 
 fn recorded(walk: Walk) -> (Int, Int) { (contacts.count_steps(walk.contacts), walk.contacts.size) }
 
-test "the record has the steps and footprints that a watcher sees" (setup: Setup) {
+test "the record has the steps and footprints that a watcher sees" (notches: Notches) {
+  setup = notches.setup()
   walk = Walk(rough, setup)
   expect recorded(walk) == watched(rough, walk)
 }
