@@ -89,6 +89,11 @@ A tub that never moved would keep that rule too. That the physics never needs th
 in the tumble, is only tested: on a sample of setups by `stet test`, and on all 214,830 settings of street
 and dials by `slow/every_walk.stet`. Those run as native code, and not as the page's JavaScript.
 
+**No motor and no steering.** It's proved that a tick of walking comes out the same wherever the drains
+are (`rules/motion.stet`). It's only tested that a walk is made of those ticks, and that on its legs
+nothing moves the tub but gravity and its springs. The energy rule alone would allow a weak motor. No
+claim covers curbs, since the legs do feel the drop at a crossing.
+
 **Endings.** It's proved that working out a walk always ends and never panics, unless memory runs out. A
 walk ends at the first tick in which a boot lands in a drain or on a curbstone, or the tub crosses the
 finish line, if it hasn't fallen or stopped before. It has arrived only if it's over the line with no

@@ -4,7 +4,7 @@ import ./contacts { Foot }
 import ./energy { Body, gravity, mass }
 import ./leg { Leg }
 import ./setup { Setup }
-import ./street { Street }
+import ./street { Street, Stretch }
 import ./vector { Vector }
 
 pub const tick_ms = 2
@@ -32,6 +32,20 @@ pub fn walked(body: Body, setup: Setup, street: Street, last_landed: Foot) -> Bo
   }
 
   next
+}
+
+// There's no steering round a drain: wherever the drains are, the tub and its legs move the same.
+pub proof fn cannot_see_drains(
+  body: Body,
+  setup: Setup,
+  street: Street,
+  last_landed: Foot,
+  drains: List<Stretch>,
+) {
+  claim identical(
+    walked(body, setup, Street { ..street, drains }, last_landed),
+    walked(body, setup, street, last_landed),
+  )
 }
 
 // The leg as it's planted, if its boot has come down on the street.

@@ -3,6 +3,7 @@ import ./gait { Gait }
 import ./leg { Leg }
 import ./motion
 import ./setup { Notches, Setup }
+import ./vector { Vector }
 import ./walk { Walk }
 
 // These were found by trying every setup on every street.
@@ -48,6 +49,32 @@ test "any setup on any street comes to an honest end" (place: Place, notches: No
   expect walk.contacts.all(contact => street.hazard_at(contact.x) is none)
   if walk.ending == :arrived {
     expect motion.is_afloat(street, walk.tub_at(walk.duration()).body.hip.x)
+  }
+}
+
+// A spring with its damper, which pushes along its own line and never pulls.
+fn thrust(spring: Leg, body: Body, setup: Setup) -> Vector {
+  :planted(boot, length) = spring else return Vector {}
+  span = (body.hip - boot).length()
+  along = (body.hip - boot) / span
+  along
+    * max(100.0 * F64(setup.stiffness) * (length - span) - 580.0 * body.velocity.dot(along), 0.0)
+}
+
+// The energy rule alone would allow a motor that gave less than the springs lose.
+test "on its legs, nothing moves the tub but gravity and its springs" (
+  place: Place,
+  notches: Notches,
+) {
+  setup = notches.setup()
+  walk = Walk(place.street(), setup)
+  for time in 2..=Int(walk.ended) by 2 {
+    (before, after) = (walk.tub_at(time - 2).body, walk.tub_at(time).body)
+    force = thrust(before.left, before, setup)
+      + thrust(before.right, before, setup)
+      - Vector { y: 784.8 }
+    expect (after.velocity - before.velocity - force / 80.0 * 0.002).length() < 1e-12
+    expect (after.hip - before.hip - after.velocity * 0.002).length() < 1e-12
   }
 }
 
