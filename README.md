@@ -20,13 +20,28 @@ After a change to the physics or the streets, also try every walk, which `stet t
 
     stet run --release slow/every_walk.stet
 
+## Questions for the owner
+
+1. **Which leg should swing after a jump?** Today it's always the left, whether it's in front or behind,
+   so there the legs aren't alike. Of the 214,830 settings, 3,709 have a jump. Swinging the front leg
+   would change how 687 of them end, and the stamp in 86. Swinging the rear leg would change 1,489, and
+   72. Either would change what some links and stamps play back.
+2. **Should a boot in mid-swing catch on a curb?** Today it passes through, and is drawn as if it slid
+   over the top. It does that in over a quarter of the walks that reach the sea.
+3. **Has a tub reached the sea if it falls short of the line and skids in?** Today it hasn't: it floats
+   off with no splash, beside a card that says how it fell. That happens in about 600 settings.
+4. **Should the album be harder to lose?** Today it's one value in the browser's local storage. If one
+   stamp can't be read, the whole album starts empty, and a browser that's killed can lose its last
+   minute. A record for each stamp would mend both, but the albums already saved would have to move.
+
 ## How it walks
 
 The tub is a single mass of 80 kg on two weightless, damped springs. When one boot lands, the other
 leg swings out to the player's angle, and then falls back like a pendulum until it meets the street.
-Both legs are alike, and nothing chooses a gait: the limp appears by itself. The whole walk is worked
-out as the tub is let go, in ticks of 2 ms, and then played back. The tub's tilt, the water, the duck
-and the sprawl of the legs after a fall are only drawn, and have no part in the physics.
+The legs are alike, except that after a jump on both boots it's the left that swings. Nothing chooses a
+gait: the limp appears by itself. The whole walk is worked out as the tub is let go, in ticks of 2 ms,
+and then played back. The tub's tilt, the water, the duck and the sprawl of the legs after a fall are
+only drawn, and have no part in the physics.
 
 The rules that the brief doesn't give:
 
@@ -75,7 +90,8 @@ a jump anything but a stagger, and never to find a gallop without a flight (`rul
 proved that a whole walk has the name of more than half of its named landings, or else is a stagger, and
 that the score's gait is the latest landing's until the tub is at the sea (`rules/walk.stet`). It's also
 proved that swapping left for right in a record changes neither its count nor the gait at any landing.
-It's only tested that it doesn't matter which boot of a jump is listed first.
+It's only tested that neither depends on which boot of a jump is listed first. The motion does depend on
+it (question 1).
 
 **The tub never gains energy beyond its first shove and the height it has lost.** This is checked on
 every tick: a move that would gain any energy is refused, and the tub stops dead instead. It's proved
@@ -99,8 +115,9 @@ walk ends at the first tick in which a boot lands in a drain or on a curbstone, 
 finish line, if it hasn't fallen or stopped before. It has arrived only if it's over the line with no
 boot caught, and a caught boot's foot, place and hazard are those of a landing in that tick
 (`rules/watcher.stet`, `rules/street.stet`). It has fallen only if its hip is within half a meter of the
-street. It has sat down only if it has been at rest for a second, the energy check has stopped it, or a
-minute has passed. That it does fall or sit as soon as it should is only tested.
+street. It has sat down only if it has been at rest for a second, or a minute has passed, or its hip
+didn't move at all in the last tick, as when the energy check stops it. That it does fall or sit as soon
+as it should is only tested.
 
 **Stamps.** It's proved that a walk wins one just when it arrives in a prized gait that the album
 lacks for that street, and that winning one never loses or repeats another (`rules/album.stet`). That
