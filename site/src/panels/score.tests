@@ -68,3 +68,10 @@ test "a stroll all the way is scored as a stroll" {
   tab = play_through("lather", 180, 120, 12)
   expect score(tab)[..2] == ["15", "Stroll"] and stamps(tab) == ["Stroll"]
 }
+
+// They land at 0.744 s, the left in front.
+test "a tub can walk on from a jump, and win a stamp" {
+  tab = play_through("lather", 235, 130, 20)
+  expect ending(tab)[..2] == ["It strolled to the sea!", "That took 12 steps and 7.7 seconds."]
+  expect stamps(tab) == ["Stroll"]
+}

@@ -41,6 +41,14 @@ test "a gallop with a long teeter in it can still reach the sea" {
   expect walk.ending == :arrived and walk.gait() == some(:gallop)
 }
 
+test "after a jump with the left boot in front, the right leg swings" {
+  walk = Walk(Place.lather.street(), Setup { angle: 235, stiffness: 130, shove: 20 })
+  expect walk.contacts_by(742).size == 2 and walk.contacts_by(744).size == 4
+  expect walk.contacts[2..5].map(contact => "{contact.foot.name} {contact.x.to_fixed(2)}")
+    == ["left 1.92", "right 1.22", "right 2.76"]
+  expect walk.ending == :arrived and walk.ended == 7664
+}
+
 test "a tub that has come to rest on both boots sits down, three seconds after its last landing" {
   walk = Walk(Place.steam.street(), Setup { angle: 230, stiffness: 105, shove: 23 })
   expect walk.ending == :stood_still and walk.contacts.last()?.landed == some(walk.ended - 3002)
