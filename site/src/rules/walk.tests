@@ -239,3 +239,85 @@ test "a jump is counted as a watcher would, with a drain under neither boot, eit
 
   expect jumps >= 10
 }
+
+fn swapped(body: Body) -> Body { Body { ..body, left: body.right, right: body.left } }
+
+fn other(foot: Foot) -> Foot {
+  if foot == :left { :right } else { :left }
+}
+
+// Walks a tub that starts on its right boot, beside the usual one.
+fn expect_legs_alike(street: Street, setup: Setup) {
+  walk = Walk(street, setup)
+  var start = Tub(setup)
+  expect start.move_to(swapped(start.body))
+  var film = Film { setup, frames: [start] }
+  var record: List<Contact> = [Contact { foot: :right, x: 0.0, landed: 0 }]
+  ending = walk_to_ending(edit film, edit record, street)
+
+  expect film.duration() == walk.ended
+  for at, tub in film.frames { expect tub.body == swapped(walk.tub_at(at * tick_ms).body) }
+  expect record.size == walk.contacts.size
+  for contact in record {
+    expect walk.contacts.has(Contact { ..contact, foot: other(contact.foot) })
+  }
+
+  // If both boots are caught at once, the left is named either way.
+  if walk.ending is :caught(hazard, foot, x) {
+    are_both_caught =
+      came_down(walk, walk.ended).count(boot => street.hazard_at(boot.1) is not none) == 2
+    expect are_both_caught or ending == :caught(hazard, other(foot), x)
+  } else {
+    expect ending == walk.ending
+  }
+}
+
+test "a tub that starts on its other boot moves just the same" (place: Place, notches: Notches) {
+  expect_legs_alike(place.street(), notches.setup())
+}
+
+// Few drawn setups jump, so this lists some that do, each with the time of a jump.
+fn jumps_on(street: Street) -> List<(Setup, Int)> {
+  var found = List<(Setup, Int)>()
+  for angle in 100..=270 by 5 {
+    for shove in 2..=32 by 2 {
+      setup = Setup { angle, stiffness: 190, shove }
+      walk = Walk(street, setup)
+      for time in tick_ms..Int(walk.ended) by tick_ms {
+        if came_down(walk, time).size == 2 { found.push((setup, time)) }
+      }
+    }
+  }
+
+  found
+}
+
+test "so does one that jumps" {
+  jumps = jumps_on(plain)
+  expect jumps.size >= 10
+  for (setup, _) in jumps { expect_legs_alike(plain, setup) }
+}
+
+// The legs that are seen to swing between this moment and the next landing.
+fn swung_after(walk: Walk, from: Int) -> List<Foot> {
+  until = walk.contacts.first_where(contact => contact.landed > from)?.landed else walk.ended
+  Foot.all.filter(foot => {
+    for time in from..=Int(until) by tick_ms {
+      if walk.tub_at(time).body.leg(foot) is :swinging(_, _, _) { return true }
+    }
+
+    false
+  })
+}
+
+test "after any jump the rear leg swings, and the front one doesn't" {
+  var seen = Set<Foot>()
+  for (setup, time) in jumps_on(plain) {
+    walk = Walk(plain, setup)
+    (rear, _) = came_down(walk, time).min_by(boot => boot.1) else panic("it didn't jump")
+    expect swung_after(walk, time) == [rear]
+    seen.add(rear)
+  }
+
+  expect seen.size == 2
+}
