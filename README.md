@@ -22,15 +22,11 @@ After a change to the physics or the streets, also try every walk, which `stet t
 
 ## Questions for the owner
 
-1. **Which leg should swing after a jump?** Today it's always the left, whether it's in front or behind,
-   so there the legs aren't alike. Of the 214,830 settings, 3,709 have a jump. Swinging the front leg
-   would change how 687 of them end, and the stamp in 86. Swinging the rear leg would change 1,489, and
-   72. Either would change what some links and stamps play back.
-2. **Should a boot in mid-swing catch on a curb?** Today it passes through, and is drawn as if it slid
+1. **Should a boot in mid-swing catch on a curb?** Today it passes through, and is drawn as if it slid
    over the top. It does that in over a quarter of the walks that reach the sea.
-3. **Has a tub reached the sea if it falls short of the line and skids in?** Today it hasn't: it floats
+2. **Has a tub reached the sea if it falls short of the line and skids in?** Today it hasn't: it floats
    off with no splash, beside a card that says how it fell. That happens in about 600 settings.
-4. **Should the album be harder to lose?** Today it's one value in the browser's local storage. If one
+3. **Should the album be harder to lose?** Today it's one value in the browser's local storage. If one
    stamp can't be read, the whole album starts empty, and a browser that's killed can lose its last
    minute. A record for each stamp would mend both, but the albums already saved would have to move.
 
@@ -38,14 +34,15 @@ After a change to the physics or the streets, also try every walk, which `stet t
 
 The tub is a single mass of 80 kg on two weightless, damped springs. When one boot lands, the other
 leg swings out to the player's angle, and then falls back like a pendulum until it meets the street.
-The legs are alike, except that after a jump on both boots it's the left that swings. Nothing chooses a
-gait: the limp appears by itself. The whole walk is worked out as the tub is let go, in ticks of 2 ms,
-and then played back. The tub's tilt, the water, the duck and the sprawl of the legs after a fall are
-only drawn, and have no part in the physics.
+The legs are alike. Nothing chooses a gait: the limp appears by itself. The whole walk is worked out as
+the tub is let go, in ticks of 2 ms, and then played back. The tub's tilt, the water, the duck and the
+sprawl of the legs after a fall are only drawn, and have no part in the physics.
 
 The rules that the brief doesn't give:
 
 - The first leg angle is also how far every later swing goes.
+- After a jump on both boots, the leg whose boot is further from the sea swings next. If they're exactly
+  level, the leg that was due to swing before the jump keeps its turn. No setting lands them level.
 - A landing is a step only if it's by one boot alone, and the landing before it was by the other boot
   alone. So when both land together, neither is a step, and nor is the next landing. Together means
   at the same recorded time: landings 2 ms apart are separate.
@@ -64,7 +61,8 @@ The rules that the brief doesn't give:
   Before that moment, also after a rewind, and on a walk that fails, it gives the gait of the last four
   landings. The caption of the contacts chart always speaks of the last four.
 - The tub has fallen once its hip is within half a meter of the street. It sits down once it has gone
-  three seconds without a landing, and has been slower than 1 cm/s for the last of them.
+  three seconds without a landing, and has been slower than 1 cm/s for the last of them. No setting
+  sits down on today's streets, but many would on a flatter one.
 - A tub that has fallen and skids into a curb stops at its foot.
 - A stamp stays in the album, even if the walk that won it wouldn't win it today.
 - Turning a dial during a walk carries the tub back to the top.
@@ -90,8 +88,7 @@ a jump anything but a stagger, and never to find a gallop without a flight (`rul
 proved that a whole walk has the name of more than half of its named landings, or else is a stagger, and
 that the score's gait is the latest landing's until the tub is at the sea (`rules/walk.stet`). It's also
 proved that swapping left for right in a record changes neither its count nor the gait at any landing.
-It's only tested that neither depends on which boot of a jump is listed first. The motion does depend on
-it (question 1).
+It's only tested that neither depends on which boot of a jump is listed first.
 
 **The tub never gains energy beyond its first shove and the height it has lost.** This is checked on
 every tick: a move that would gain any energy is refused, and the tub stops dead instead. It's proved

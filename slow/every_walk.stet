@@ -21,8 +21,7 @@ fn fault(place: Place, setup: Setup) -> Text? {
   for time in tick_ms..=Int(walk.duration()) by tick_ms {
     before = walk.tub_at(time - tick_ms).body
     proposed = if time <= walk.ended {
-      landed = walk.contacts_by(time - tick_ms)
-      motion.walked(before, setup, street, landed[landed.size - 1].foot)
+      motion.walked(before, setup, street)
     } else {
       motion.tumbled(before, street, if has_arrived { wet_grip } else { dry_grip })
     }

@@ -47,7 +47,7 @@ test "a hop leaves a print, but isn't counted as a step" {
 test "both prints of a jump, and the next one, are drawn as hops" {
   tab = play_through("loofah", 155, 195, 30)
   expect tab.count(css(".now .print")) == 14
-  expect places(tab, ".now .hop", 14.0).sorted() == ["4.0", "4.5", "5.9"]
+  expect places(tab, ".now .hop", 14.0).sorted() == ["4.0", "4.5", "5.8"]
 }
 
 test "the map has each crossing, with a curb on both sides" {

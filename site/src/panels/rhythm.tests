@@ -36,7 +36,7 @@ test "a gallop shows its flights between the contacts" {
   expect tab.texts(css(".rhythm strong")) == ["Gallop."]
 }
 
-// The walk ends at 1.882 s. Both boots land at 772 ms, and lift at 1040 and 870 ms.
+// The walk ends at 3.836 s. Both boots land at 772 ms, and lift at 1040 and 870 ms.
 test "each boot of a jump has its bar" {
   tab = play_through("lather", 225, 190, 14)
   expect bars(tab, ".chart .left")[1] == "8-10" and bars(tab, ".chart .right")[1] == "8-9"

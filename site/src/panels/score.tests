@@ -11,7 +11,7 @@ fn caption(tab: BrowserTab) -> List<Text> { tab.texts(css(".rhythm strong")) }
 test "a jump on both boots isn't walking, and wins no stamp" {
   tab = play_through("loofah", 155, 195, 30)
   expect score(tab)[..2] == ["10", "Stagger"] and stamps(tab).is_empty()
-  expect ending(tab)[..2] == ["It staggered to the sea!", "That took 10 steps and 5.0 seconds."]
+  expect ending(tab)[..2] == ["It staggered to the sea!", "That took 10 steps and 4.8 seconds."]
 }
 
 // They land at 2.664 s.
@@ -21,10 +21,12 @@ test "a jump after a left isn't walking either" {
   expect ending(tab)[0] == "It staggered to the sea!"
 }
 
-// They land at 0.772 s.
+// They land at 0.772 s and again at 1.272 s. The next two landings alternate, by 2.6 s.
 test "four landings with a jump among them are a stagger" {
   tab = play_through("lather", 225, 190, 14)
-  expect ending(tab)[0] == "It toppled backward." and score(tab)[..2] == ["3", "Stagger"]
+  expect ending(tab)[0] == "It toppled backward." and score(tab)[..2] == ["4", "Stagger"]
+  tab.type("Rewind", "2600")
+  expect score(tab)[..2] == ["2", "Stagger"]
 }
 
 // They land at 1.446 s, the right one on the curb.

@@ -9,8 +9,9 @@ import ./vector { Vector }
 pub const mass = 80.0
 pub const gravity = 9.81
 
-// The tub is one mass at its hip, which starts a leg's length above the street.
-pub data Body { hip: Vector, velocity: Vector, left: Leg, right: Leg }
+// The tub is one mass at its hip, which starts a leg's length above the street. `due` is the
+// leg that swings next.
+pub data Body { hip: Vector, velocity: Vector, left: Leg, right: Leg, due: Foot }
 
 pub fn Body.leg(self, foot: Foot) -> edit Leg {
   match foot {
@@ -45,6 +46,7 @@ fn shoved(setup: Setup) -> Body {
     velocity: Vector { x: setup.meters_per_second() },
     left: :planted(Vector {}, leg.full_length),
     right: :reaching(0.0),
+    due: :right,
   }
 }
 

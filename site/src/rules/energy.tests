@@ -6,6 +6,7 @@ test "each energy matches a sum done by hand" {
     velocity: Vector { x: 3.0, y: -4.0 },
     left: :planted(Vector { x: 3.0, y: -0.4 }, 1.0),
     right: :planted(Vector { x: 3.3, y: 0.1 }, 0.7),
+    due: :left,
   }
 
   expect shove_energy(gentle) == 160.0

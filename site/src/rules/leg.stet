@@ -18,7 +18,7 @@ const tuck_seconds = 0.15
 pub type Leg =
   // The spring locks at whatever length it lands with, so a landing adds no energy.
   | planted(boot: Vector, length: F64)
-  // It has left the ground, and waits behind until the other foot lands.
+  // It has left the ground, and waits behind until it's due to swing.
   | trailing(angle: F64, length: F64, seconds: F64)
   // It's on its way forward from where it trailed, and can't land yet.
   | swinging(angle: F64, length: F64, progress: F64)
@@ -61,7 +61,7 @@ pub fn Leg.push(self, hip: Vector, velocity: Vector, stiffness: F64) -> Vector {
   along * max(stiffness * @squeeze(hip) - damping * velocity.dot(along), 0.0)
 }
 
-// The leg a moment later. `is_due` says that the other foot landed last, which lets this one swing.
+// The leg a moment later. `is_due` says that it's this one's turn to swing.
 pub fn Leg.later(self, hip: Vector, elapsed: F64, swing_seconds: F64, is_due: Bool) -> Leg {
   match self {
     :planted(boot, length) if (hip - boot).length() > length => {

@@ -17,8 +17,8 @@ const floating_height = -0.2
 // A swing is driven by the bedspring, so it takes about half of one of its bounces.
 fn swing_seconds(setup: Setup) -> F64 { 2.9 * (mass / setup.newtons_per_meter()).sqrt() }
 
-// The body a tick later, while it's on its legs. The foot that landed last swings the other.
-pub fn walked(body: Body, setup: Setup, street: Street, last_landed: Foot) -> Body {
+// The body a tick later, while it's on its legs.
+pub fn walked(body: Body, setup: Setup, street: Street) -> Body {
   stiffness = setup.newtons_per_meter()
   push = body.left.push(body.hip, body.velocity, stiffness)
     + body.right.push(body.hip, body.velocity, stiffness)
@@ -27,25 +27,34 @@ pub fn walked(body: Body, setup: Setup, street: Street, last_landed: Foot) -> Bo
 
   var next = Body { ..body, hip, velocity }
   for foot in Foot.all {
-    moved = body.leg(foot).later(hip, tick, swing_seconds(setup), foot != last_landed)
+    moved = body.leg(foot).later(hip, tick, swing_seconds(setup), foot == body.due)
     next.leg(foot) = landed(moved, hip, setup, street) else moved
   }
 
+  next.due = due_after(body, next)
   next
 }
 
+// A boot that lands alone swings the other leg. After a jump, the one that's further from the sea
+// swings, and if they're exactly level, the leg that was due keeps its turn.
+fn due_after(before: Body, after: Body) -> Foot {
+  match (landing(before.left, after.left), landing(before.right, after.right)) {
+    (some(_), none) => :right
+    (none, some(_)) => :left
+    (some(left), some(right)) if left < right => :left
+    (some(left), some(right)) if right < left => :right
+    else => before.due
+  }
+}
+
+// Where this leg's boot came down between two ticks, if it did.
+fn landing(before: Leg, after: Leg) -> F64? {
+  if before is not :planted(_, _) and after is :planted(boot, _) { boot.x } else { none }
+}
+
 // There's no steering round a drain: wherever the drains are, the tub and its legs move the same.
-pub proof fn cannot_see_drains(
-  body: Body,
-  setup: Setup,
-  street: Street,
-  last_landed: Foot,
-  drains: List<Stretch>,
-) {
-  claim identical(
-    walked(body, setup, Street { ..street, drains }, last_landed),
-    walked(body, setup, street, last_landed),
-  )
+pub proof fn cannot_see_drains(body: Body, setup: Setup, street: Street, drains: List<Stretch>) {
+  claim identical(walked(body, setup, Street { ..street, drains }), walked(body, setup, street))
 }
 
 // The leg as it's planted, if its boot has come down on the street.
@@ -78,7 +87,7 @@ pub fn tumbled(body: Body, street: Street, grip: F64) -> Body {
     }
   }
 
-  Body { hip, velocity, left: :slack, right: :slack }
+  Body { ..body, hip, velocity, left: :slack, right: :slack }
 }
 
 // The ground takes the speed that's aimed into it, and friction takes some of the rest.

@@ -23,6 +23,6 @@ test "each other ending has its own words" {
   expect said(plain, 100, 60, 4).starts_with("It fell on its nose.")
   expect said(plain, 270, 200, 4).starts_with("It toppled backward.")
   expect said(plain, 260, 85, 8).starts_with("It toppled backward.")
-  expect said(Street { ..plain, slope: 0.25 }, 230, 105, 23)
+  expect said(Street { ..plain, slope: 0.0 }, 230, 160, 5)
     == "It sat down. After 2 steps, it had no speed left."
 }

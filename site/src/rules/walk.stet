@@ -189,14 +189,14 @@ fn walk_a_tick(edit film: Film, edit record: List<Contact>, street: Street) -> E
   claim never panics
 
   before = copy film.latest().body
-  last = copy record[record.size - 1]
-  body = motion.walked(before, film.setup, street, last.foot)
+  last_landed = record[record.size - 1].landed
+  body = motion.walked(before, film.setup, street)
   if not film.add(body) { return :stood_still }
 
   time = film.duration()
   if record_boots(edit record, before, body, street, time) is some(caught) { return caught }
   if body.hip.x >= street.length { return :arrived }
-  collapse(film, street, last.landed)
+  collapse(film, street, last_landed)
 }
 
 // How the walk ends, if the tub has fallen over or come to a stop.

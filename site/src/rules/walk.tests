@@ -39,6 +39,7 @@ test "a tub that teeters on one leg for seconds walks on" {
 test "a gallop with a long teeter in it can still reach the sea" {
   walk = Walk(Place.lather.street(), Setup { angle: 145, stiffness: 215, shove: 14 })
   expect walk.ending == :arrived and walk.gait() == some(:gallop)
+  expect contacts.count_steps(walk.contacts) == 21
 }
 
 test "after a jump with the left boot in front, the right leg swings" {
@@ -49,13 +50,35 @@ test "after a jump with the left boot in front, the right leg swings" {
   expect walk.ending == :arrived and walk.ended == 7664
 }
 
+// The left boot is the rear one in the first, and the last jumps twice running.
+test "other walks with a jump end when they should" {
+  for (place, angle, stiffness, shove, ending, ended, steps) in [
+    (Place.steam, 140, 150, 26, Ending.arrived, 4770, 11),
+    (Place.loofah, 155, 195, 30, Ending.arrived, 4840, 10),
+    (Place.lather, 225, 190, 14, Ending.fell_backward, 3836, 4),
+  ] {
+    walk = Walk(place.street(), Setup { angle, stiffness, shove })
+    expect walk.ending == ending and walk.ended == ended
+    expect contacts.count_steps(walk.contacts) == steps
+  }
+}
+
+const flat = Street { slope: 0.0, length: 16.0 }
+
+// No street in town is gentle enough for a tub to sit down on.
 test "a tub that has come to rest on both boots sits down, three seconds after its last landing" {
-  walk = Walk(Place.steam.street(), Setup { angle: 230, stiffness: 105, shove: 23 })
+  walk = Walk(flat, Setup { angle: 265, stiffness: 190, shove: 19 })
   expect walk.ending == :stood_still and walk.contacts.last()?.landed == some(walk.ended - 3002)
   expect walk.tub_at(walk.ended).body.velocity.length() < 0.001
 }
 
-const flat = Street { slope: 0.0, length: 16.0 }
+test "a tub that rocks for longer sits down once it has been at rest for a second" {
+  walk = Walk(flat, Setup { angle: 230, stiffness: 160, shove: 5 })
+  expect walk.ending == :stood_still and walk.contacts.last()?.landed == some(walk.ended - 11_530)
+  for time in walk.ended - 1002..=Int(walk.ended) by tick_ms {
+    expect (walk.tub_at(time).body.velocity.length() < 0.01) == (time >= walk.ended - 1000)
+  }
+}
 
 test "with no hill to pay for it, no shove takes the tub to the end" (notches: Notches) {
   setup = notches.setup()
@@ -117,8 +140,7 @@ fn first_refusal(street: Street, setup: Setup) -> Int? {
   for time in tick_ms..=Int(walk.duration()) by tick_ms {
     before = walk.tub_at(time - tick_ms).body
     proposed = if time <= walk.ended {
-      landed = walk.contacts_by(time - tick_ms)
-      motion.walked(before, setup, street, landed[landed.size - 1].foot)
+      motion.walked(before, setup, street)
     } else {
       motion.tumbled(before, street, grip)
     }
@@ -240,7 +262,9 @@ test "a jump is counted as a watcher would, with a drain under neither boot, eit
   expect jumps >= 10
 }
 
-fn swapped(body: Body) -> Body { Body { ..body, left: body.right, right: body.left } }
+fn swapped(body: Body) -> Body {
+  Body { ..body, left: body.right, right: body.left, due: other(body.due) }
+}
 
 fn other(foot: Foot) -> Foot {
   if foot == :left { :right } else { :left }
