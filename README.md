@@ -107,6 +107,10 @@ are (`rules/motion.stet`). It's only tested that a walk is made of those ticks, 
 nothing moves the tub but gravity and its springs. The energy rule alone would allow a weak motor. No
 claim covers curbs, since the legs do feel the drop at a crossing.
 
+**The legs are alike.** It's proved that swapping left for right before a tick of walking comes to the
+same as swapping them after it (`rules/motion.stet`). It's only tested that a whole walk which starts on
+the right boot moves and ends the same, and that it's the rear leg that swings after a jump.
+
 **Endings.** It's proved that working out a walk always ends and never panics, unless memory runs out. A
 walk ends at the first tick in which a boot lands in a drain or on a curbstone, or the tub crosses the
 finish line, if it hasn't fallen or stopped before. It has arrived only if it's over the line with no

@@ -52,6 +52,31 @@ fn landing(before: Leg, after: Leg) -> F64? {
   if before is not :planted(_, _) and after is :planted(boot, _) { boot.x } else { none }
 }
 
+// The legs are alike: swapping them before a tick comes to the same as swapping them after it.
+pub proof fn favors_neither_leg(body: Body, setup: Setup, street: Street) {
+  claim identical(walked(mirrored(body), setup, street), mirrored(walked(body, setup, street)))
+
+  spec left = body.left.push(body.hip, body.velocity, setup.newtons_per_meter())
+  spec right = body.right.push(body.hip, body.velocity, setup.newtons_per_meter())
+  prove identical(left + right, right + left)
+  spec one = walked(body, setup, street)
+  spec other = walked(mirrored(body), setup, street)
+  prove identical(one.velocity, other.velocity)
+  prove identical(one.hip, other.hip)
+  prove identical(one.left, other.right)
+  prove identical(one.right, other.left)
+  prove one.due != other.due
+}
+
+spec fn mirrored(body: Body) -> Body {
+  Body {
+    ..body,
+    left: body.right,
+    right: body.left,
+    due: if body.due == :left { :right } else { :left },
+  }
+}
+
 // There's no steering round a drain: wherever the drains are, the tub and its legs move the same.
 pub proof fn cannot_see_drains(body: Body, setup: Setup, street: Street, drains: List<Stretch>) {
   claim identical(walked(body, setup, Street { ..street, drains }), walked(body, setup, street))
