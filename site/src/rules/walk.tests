@@ -116,6 +116,12 @@ test "a boot on a curbstone trips the tub" {
   expect Walk(Street { ..plain, crossings }, strolling).ending == :caught(:curb, :left, x)
 }
 
+test "a boot lands on the last curb in town as it would anywhere else" {
+  walk = Walk(Place.last_drop.street(), Setup { angle: 210, stiffness: 90, shove: 16 })
+  expect walk.ending is :caught(:curb, :right, x) and x.to_fixed(1) == "14.8"
+  expect walk.ended == 9256 and contacts.count_steps(walk.contacts) == 16
+}
+
 test "a hard shove doesn't make the back boot chatter along the ground" {
   expect on_plain(190, 130, 30).contacts[..3].map(contact => contact.foot) == [:left, :right, :left]
 }
