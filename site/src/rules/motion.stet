@@ -82,6 +82,30 @@ pub proof fn cannot_see_drains(body: Body, setup: Setup, street: Street, drains:
   claim identical(walked(body, setup, Street { ..street, drains }), walked(body, setup, street))
 }
 
+// Nor round a curb. All that a tick can learn of the street is its height under the two boots.
+pub proof fn feels_only_the_ground(body: Body, setup: Setup, street: Street, other: Street) {
+  spec next = walked(body, setup, street)
+  spec is_same_underfoot = every foot: Foot {
+    x = next.leg(foot).boot(next.hip, setup.radians()).x
+    identical(other.height_at(x), street.height_at(x))
+  }
+
+  claim if is_same_underfoot { identical(walked(body, setup, other), next) }
+}
+
+// A boot that can land does so as soon as it meets the ground, and on that spot, whatever is there.
+pub proof fn lands_where_it_touches(body: Body, setup: Setup, street: Street, foot: Foot) {
+  spec next = walked(body, setup, street)
+  spec unhindered = body.leg(foot).later(next.hip, tick, swing_seconds(setup), foot == body.due)
+  spec boot = unhindered.boot(next.hip, setup.radians())
+  spec ground = Vector { x: boot.x, y: street.height_at(boot.x) }
+  claim if not unhindered.can_land() or boot.y > ground.y {
+    identical(next.leg(foot), unhindered)
+  } else {
+    next.leg(foot) is :planted(spot, _) and identical(spot, ground)
+  }
+}
+
 // The leg as it's planted, if its boot has come down on the street.
 fn landed(leg: Leg, hip: Vector, setup: Setup, street: Street) -> Leg? {
   if not leg.can_land() { return none }

@@ -53,6 +53,13 @@ pub fn Street.hazard_at(self, x: F64) -> Hazard? {
 pub fn Street.is_road(self, x: F64) -> Bool { @crossings.any(road => road.has(x)) }
 
 pub fn Street.height_at(self, x: F64) -> F64 {
+  // The ground has no holes for a boot to miss: it's a plain slope, but for 7 cm at each crossing.
+  spec is_in_road = any road in @crossings { road.from <= x < road.to }
+  claim identical(
+    result,
+    -@slope * x - (if is_in_road { 0.07 } else { 0.0 }) - max(x - @length - 0.6, 0.0) * 0.7,
+  )
+
   dip = if @is_road(x) { curb_height } else { 0.0 }
   slipway = max(x - @length - quay_length, 0.0) * slipway_slope
   -@slope * x - dip - slipway
