@@ -73,8 +73,8 @@ The rules that the brief doesn't give:
 proved, for any street and dials, that the record has each landing and lift that the simulated legs
 made until the walk ended, with its boot, time and place, and nothing else. That covers jumps and
 caught boots. It's also proved that the record is in time order, and that the part given out for a moment
-of the playback is just the landings made by then (`rules/walk.stet`, `rules/watcher.stet`). When a leg
-lands or lifts is up to the motion, which is only tested.
+of the playback is just the landings made by then (`rules/walk.stet`, `rules/watcher.stet`). How a leg
+swings, and when it lifts or is ready to land, is only tested.
 
 **Steps are counted only when the feet land alternately.** It's proved that the count is the number
 of recorded landings by one boot alone that follow one by the other boot alone. It's never more than
@@ -102,10 +102,13 @@ A tub that never moved would keep that rule too. That the physics never needs th
 in the tumble, is only tested: on a sample of setups by `stet test`, and on all 214,830 settings of street
 and dials by `slow/every_walk.stet`. Those run as native code, and not as the page's JavaScript.
 
-**No motor and no steering.** It's proved that a tick of walking comes out the same wherever the drains
-are (`rules/motion.stet`). It's only tested that a walk is made of those ticks, and that on its legs
-nothing moves the tub but gravity and its springs. The energy rule alone would allow a weak motor. No
-claim covers curbs, since the legs do feel the drop at a crossing.
+**No motor and no steering,** round curbs or drains. It's proved that a tick of walking comes out the same
+on any two streets that are as high under the two boots, and that a boot which can land does so as soon
+as it meets the ground, whatever is there (`rules/motion.stet`). The ground is proved to be a plain slope,
+but for its crossings and the slipway (`rules/street.stet`). It's proved that until its ending a walk is
+made of those ticks, but for one that the energy check refuses (`rules/walk.stet`). It's only tested that
+on its legs nothing moves the tub but gravity and its springs. The energy rule alone would allow a weak
+motor.
 
 **The legs are alike.** It's proved that swapping left for right before a tick of walking comes to the
 same as swapping them after it (`rules/motion.stet`). It's only tested that a whole walk which starts on
@@ -131,7 +134,7 @@ stamp, and that a walk which fails never gets such a headline (`rules/verdict.st
 The proofs stop at `rules/`. That the page shows their answers is only tested, and so is that the walk
 being played has the dials that are shown (a `tested claim` in `game.stet`).
 
-Everything else is only tested too: the motion, the shape of the ground, that all 18 stamps can be won,
+Everything else is only tested too: the rest of the motion, that all 18 stamps can be won,
 the charts and the map's stretches of gait, a few pixels of the picture, links and saving. The moments
 that make a noise are tested, but how they sound isn't.
 

@@ -7,7 +7,9 @@ import ./motion { tick_ms }
 import ./setup { Setup }
 import ./street { Hazard, Street }
 import ./vector { Vector }
-import ./watcher { a_tick_later, goes_on, has_collapsed, is_down, is_rightly_ended, written_down }
+import ./watcher {
+  a_tick_later, goes_on, has_collapsed, is_down, is_left_alone, is_rightly_ended, written_down,
+}
 
 // With its hip this close to the street, the tub has fallen over.
 const lowest_hip = 0.5
@@ -94,6 +96,9 @@ pub fn Walk.new(street: Street, setup: Setup) -> Walk {
 
   claim is_rightly_ended(result.film.frames[..result.ended / 2 + 1], result.ending, street)
 
+  // Until the ending, nothing moves the tub or its legs but the laws of motion.
+  claim is_left_alone(result.film.frames[..result.ended / 2 + 1], setup, street)
+
   claim result.setup() == setup
   claim is_just_shoved(result.tub_at(0).body, setup)
 
@@ -116,6 +121,7 @@ pub fn Walk.new(street: Street, setup: Setup) -> Walk {
 
 spec fn is_faithful(record: [Contact], film: Film, street: Street) -> Bool {
   identical(record, written_down(film.frames, street))
+    and is_left_alone(film.frames, film.setup, street)
     and is_in_order(record)
     and every contact in record { contact.landed <= film.duration() }
 }

@@ -2,6 +2,8 @@
 // this is built: a walk is proved to keep the same record, and to end when the watcher says.
 import ./contacts { Contact, Foot, Time }
 import ./energy { Body, Tub }
+import ./motion
+import ./setup { Setup }
 import ./street { Street }
 import ./walk { Ending }
 
@@ -113,4 +115,16 @@ spec fn has_stopped(frames: [Tub]) -> Bool {
 
 pub spec fn goes_on(frames: [Tub], street: Street) -> Bool {
   every i in 1..frames.size { is_uneventful(frames[i - 1].body, frames[i].body, street) }
+}
+
+pub spec fn is_left_alone(frames: [Tub], setup: Setup, street: Street) -> Bool {
+  every i in 1..frames.size { is_next(frames[i - 1].body, frames[i].body, setup, street) }
+}
+
+// It's what a tick of walking gives, unless that would gain energy.
+pub spec fn is_next(before: Body, after: Body, setup: Setup, street: Street) -> Bool {
+  opaque
+
+  proposed = motion.walked(before, setup, street)
+  if proposed.surplus(setup) <= before.surplus(setup) { identical(after, proposed) }
 }
