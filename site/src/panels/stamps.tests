@@ -125,6 +125,25 @@ test "a damaged album starts empty" {
   expect won(tab).is_empty() and tab.is_visible("Let go")
 }
 
+test "an unreadable stamp costs only itself, before and after the next win" {
+  tab = open_page()
+  limp = `{"place":"lather","gait":"limp","setup":{"angle":225,"stiffness":120,"shove":8}}`
+  gallop = `{"place":"steam","gait":"gallop","setup":{"angle":175,"stiffness":160,"shove":30}}`
+  tab.store(:local, "album", `{"stamps":[` + limp + `,{"place":"atlantis"},` + gallop + "]}")
+  tab.reload()
+  expect won(tab) == ["Limp"]
+  expect tallies(tab) == [1, 0, 0, 1, 0, 0].map(count => some("{count} of 3 stamps"))
+
+  tab.click("Fast forward")
+  tab.click("Let go")
+  wait(4s)
+  expect ending(tab)[2] == "New stamp! That's 3 of 18."
+  tab.reload()
+  expect won(tab) == ["Stroll", "Limp"]
+  choose_street(tab, "Steam Hill")
+  expect won(tab) == ["Gallop"]
+}
+
 test "pointing at a missing stamp gives a hint" {
   tab = open_page()
   tab.hover(css(".stamp", text: "Gallop"))
