@@ -36,7 +36,7 @@ pub var has_won_stamp = false
 // The footprints of the try before, on this street, to compare with.
 pub var last_trail = Trail {}
 
-live saved_album = storage.slot("album", Album())
+live saved_album = storage.slot("album", Album(), from_text: albums.from_text)
 pub live album = @saved_album.value
 
 pub live street = @place.street()

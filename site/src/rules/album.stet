@@ -57,3 +57,5 @@ pub fn Album.award(edit self, place: Place, walk: Walk) -> Bool {
   @stamps.push(Stamp { place, gait, setup: walk.setup() })
   true
 }
+
+pub fn from_text(text: Str) -> Album? { json.try_decode<Album>(text) }
