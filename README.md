@@ -26,9 +26,6 @@ After a change to the physics or the streets, also try every walk, which `stet t
    over the top. It does that in over a quarter of the walks that reach the sea.
 2. **Has a tub reached the sea if it falls short of the line and skids in?** Today it hasn't: it floats
    off with no splash, beside a card that says how it fell. That happens in about 600 settings.
-3. **Should the album be harder to lose?** Today it's one value in the browser's local storage. If one
-   stamp can't be read, the whole album starts empty, and a browser that's killed can lose its last
-   minute. A record for each stamp would mend both, but the albums already saved would have to move.
 
 ## How it walks
 
@@ -65,6 +62,10 @@ The rules that the brief doesn't give:
   sits down on today's streets, but many would on a flatter one.
 - A tub that has fallen and skids into a curb stops at its foot.
 - A stamp stays in the album, even if the walk that won it wouldn't win it today.
+- A saved stamp that can't be read costs only itself. A stagger's stamp counts as unreadable, and so does a
+  second for the same street and gait. If nothing can be read, the album starts empty.
+- The album is kept in the browser's local storage, so a browser that's killed can lose the stamps that
+  were won in its last minute.
 - Turning a dial during a walk carries the tub back to the top.
 
 ## The rules, and how they're kept
@@ -125,7 +126,9 @@ as it should is only tested.
 
 **Stamps.** It's proved that a walk wins one just when it arrives in a prized gait that the album
 lacks for that street, and that winning one never loses or repeats another (`rules/album.stet`). That
-the page passes it the street that was walked is only tested.
+the page passes it the street that was walked is only tested. It's proved that a saved album opens whole,
+and that of the stamps which are read from a damaged one, the first for each street and prized gait is
+kept. Finding them among the damage is only tested.
 
 **At the sea, the score, the card and any new stamp name the same gait.** It's proved that from the
 moment of arrival, the gait worked out for the score is the one in the card's headline and on any new

@@ -58,4 +58,51 @@ pub fn Album.award(edit self, place: Place, walk: Walk) -> Bool {
   true
 }
 
-pub fn from_text(text: Str) -> Album? { json.try_decode<Album>(text) }
+// Reads a saved album, or as much of it as can be read. It's none if that's nothing.
+pub fn from_text(text: Str) -> Album? {
+  if json.try_decode<Album>(text) is some(whole) { return whole }
+  rest = album_of(entries(text).filter_map(entry => json.try_decode<Stamp>(entry)))
+  if rest.stamps.is_empty() { none } else { rest }
+}
+
+pub proof fn opens_whole(album: Album) { claim from_text(json.encode(album)) == some(album) }
+
+// Leaves out a stagger's stamp, and a second for the same street and gait.
+fn album_of(found: [Stamp]) -> Album {
+  claim every stamp in result.stamps { found.has(stamp) }
+  claim every at, stamp in found {
+    is_first = every earlier in found[..at] {
+      earlier.place != stamp.place or earlier.gait != stamp.gait
+    }
+
+    if is_first and stamp.gait != :stagger { result.stamps.has(stamp) }
+  }
+
+  var album = Album()
+  for stamp in found {
+    if stamp.gait != :stagger and album.find(stamp.place, stamp.gait) is none {
+      album.stamps.push(stamp)
+    }
+  }
+
+  album
+}
+
+data Unread is Json { stamps: List<json.RawJson> }
+
+// The text of each thing that may be a stamp. If damage has spoiled the JSON itself, that's
+// whatever lies between matching braces.
+fn entries(text: Str) -> List<Text> {
+  if json.try_decode<Unread>(text) is some(unread) { return unread.stamps.map(raw => raw.json()) }
+
+  var found = List<Text>(), opened = List<Int>()
+  for at, byte in text.bytes {
+    if byte == '{' { opened.push(at) }
+
+    // A stamp is only two braces deep. Trying deeper ones too would take minutes on nested rubbish.
+    if opened.size > 2 { _ = opened.remove(0) }
+    if byte == '}' and opened.pop() is some(from) { found.push(text[from..at + 1]) }
+  }
+
+  found
+}

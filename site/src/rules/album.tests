@@ -85,3 +85,14 @@ test "an album that's cut short anywhere keeps the stamps before the cut" {
     expect opened.stamps == album.stamps.filter(stamp => text[..size].contains(json.encode(stamp)))
   }
 }
+
+test "a stamp is found in rubbish that's nested very deep" {
+  stamp = full_album().stamps[0]
+  text = `{"é":`.repeat(100_000) + json.encode(stamp) + "}".repeat(99_999)
+  expect (from_text(text) else Album()).stamps == [stamp]
+}
+
+test "there's no album if nothing can be read" {
+  expect from_text("") is none
+  for text in unreadable { expect from_text(`{"stamps":[null,` + text + "]}") is none }
+}
