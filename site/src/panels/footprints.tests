@@ -35,6 +35,18 @@ test "the map marks where it went wrong, and keeps that for the next try on the 
   expect tab.count(css(".print, .mishap")) == 0
 }
 
+test "a double click on Let go leaves the last try's footprints" {
+  tab = play_through("lather", 180, 120, 12)
+  tab.type("Shove", "13")
+  tab.click("Let go")
+  wait(100ms)
+  tab.click("Go again")
+  expect tab.count(css(".last .print")) == 16
+  wait(4s)
+  tab.click("Go again")
+  expect tab.count(css(".last .print")) == 16 and tab.count(css(".now .print")) == 1
+}
+
 test "a hop leaves a print, but isn't counted as a step" {
   tab = open_page()
   set_dials(tab, 140, 220, 18)
