@@ -47,6 +47,53 @@ test "a double click on Let go leaves the last try's footprints" {
   expect tab.count(css(".last .print")) == 16 and tab.count(css(".now .print")) == 1
 }
 
+// What the marks of a try say, in the order in which they were made.
+fn tips(tab: BrowserTab, which: Str) -> List<Text> {
+  List.filled_by(tab.count(css("{which} > *")), at => {
+    tab.attribute(css("{which} > :nth-child({at + 1})"), "data-tip") else panic("it has no tip")
+  })
+}
+
+type Restart = button | key | stamp
+type Stage = starting | paused | ended | rewound
+
+test "starting the same walk again, in any way and at any moment, is no new try" {
+  set_time_limit(120s)
+  tab = play_through("lather", 180, 120, 12)
+  set_dials(tab, 100, 60, 4)
+  tab.click("Let go")
+  wait(2s)
+  fall = tips(tab, ".now")
+  expect tab.count(css(".now .mishap")) == 1
+
+  // The stamp's walk is another one, so this is a new try.
+  tab.click("Watch your stroll again")
+  expect tips(tab, ".last") == fall
+
+  for restart in Restart.all {
+    for stage in Stage.all {
+      wait(if stage is :starting | :paused { 300ms } else { 3s })
+      if stage == :paused { tab.click("Pause") }
+      if stage == :rewound { tab.type("Rewind", "3000") }
+      match restart {
+        :button => tab.click("Go again")
+        :key => tab.press_in("Shove", "g")
+        :stamp => tab.click("Watch your stroll again")
+      }
+
+      expect tips(tab, ".last") == fall
+      expect tips(tab, ".now") == ["left at 0.00 m"] and tab.is_visible("Pause")
+    }
+  }
+
+  // Once it has been carried back, even the same walk is a new try.
+  wait(3s)
+  stroll = tips(tab, ".now")
+  tab.click("Carry it back")
+  tab.click("Let go")
+  expect tips(tab, ".last") == stroll and stroll.size == 16
+}
+
 test "a hop leaves a print, but isn't counted as a step" {
   tab = open_page()
   set_dials(tab, 140, 220, 18)
