@@ -88,7 +88,8 @@ test "no card or panel covers another, in a window of any size" {
 test "the Tab key shows every tip that the pointer can" {
   set_time_limit(120s)
   tab = play_through("lather", 225, 190, 14)
-  tab.click("Go again")
+  tab.click("Carry it back")
+  tab.click("Let go")
   wait(2s)
 
   var shown = 0

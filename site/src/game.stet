@@ -62,6 +62,7 @@ pub fn go_to(chosen: Place) {
 
 pub fn watch_again(stamp: Stamp) {
   go_to(stamp.place)
+  if stamp.setup != @setup { carry_back() }
   @setup = stamp.setup
   let_go()
 }
@@ -71,17 +72,23 @@ pub fn carry_back() {
     @last_trail = trails.of(walk, if @has_ended { walk.ended } else { @time })
   }
 
-  @has_ended = false
-  @has_won_stamp = false
+  return_to_top()
   @walk = none
-  @playhead = 0.0
   @is_playing = false
 }
 
+// Starting a walk again before it has been carried back is no new try, so the last one's trail
+// stays.
 pub fn let_go() {
-  carry_back()
-  @walk = Frozen.of(Walk(@street, @setup))
+  return_to_top()
+  if @walk is none { @walk = Frozen.of(Walk(@street, @setup)) }
   @is_playing = true
+}
+
+fn return_to_top() {
+  @has_ended = false
+  @has_won_stamp = false
+  @playhead = 0.0
 }
 
 pub fn set_speed(chosen: Speed) { @speed = chosen }
