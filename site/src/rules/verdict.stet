@@ -1,10 +1,11 @@
 // What the page says about a walk that's over.
 import ./contacts { Foot, Time, count_steps }
 import ./gait { Gait }
+import ./motion
 import ./street { Hazard, Street }
 import ./walk { Walk }
 
-pub data Verdict { headline: Text, account: Text, advice: Text = "" }
+pub data Verdict { headline: Text, account: Text, caveat: Text? = none, advice: Text = "" }
 
 pub fn of(street: Street, walk: Walk) -> Verdict {
   // At the sea, the card never contradicts the score.
@@ -16,6 +17,14 @@ pub fn of(street: Street, walk: Walk) -> Verdict {
 
   claim if walk.ending != :arrived {
     every gait: Gait { result.headline != announced(gait) }
+  }
+
+  // A tub that ends up in the sea has either arrived, or is told that it hasn't.
+  spec ends_afloat = motion.is_afloat(street, walk.tub_at(walk.duration()).body.hip.x)
+  claim if ends_afloat and walk.ending != :arrived {
+    result.caveat == some("Sliding into the sea doesn't count.")
+  } else {
+    result.caveat is none
   }
 
   steps = count_steps(walk.contacts).with_noun("step", "steps")

@@ -1,5 +1,6 @@
 import ./setup { Setup }
 import ./street { Stretch }
+import ./streets { Place }
 
 const plain = Street { slope: 0.2, length: 12.0 }
 
@@ -25,4 +26,25 @@ test "each other ending has its own words" {
   expect said(plain, 260, 85, 8).starts_with("It toppled backward.")
   expect said(Street { ..plain, slope: 0.0 }, 230, 160, 5)
     == "It sat down. After 2 steps, it had no speed left."
+}
+
+// Quick, mincing walks are the ones that slide furthest. This goes by the picture: is the tub left
+// past the water's edge, with its hip under the surface?
+test "a failed walk has a word about sliding just if it ends in the water, however it failed" {
+  var seen = Set<(Bool, Bool)>()
+  for place in [Place.plug, Place.last_drop] {
+    street = place.street()
+    for stiffness in 120..=180 by 5 {
+      for shove in 2..=32 {
+        walk = Walk(street, Setup { angle: 100, stiffness, shove })
+        hip = walk.tub_at(walk.duration()).body.hip
+        has_slid_in =
+          walk.ending != :arrived and hip.x > street.shore() and hip.y < street.sea_level()
+        expect (of(street, walk).caveat is not none) == has_slid_in
+        if walk.ending != :arrived { seen.add((walk.ending is :caught(_, _, _), has_slid_in)) }
+      }
+    }
+  }
+
+  expect seen.size == 4
 }
