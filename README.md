@@ -20,13 +20,6 @@ After a change to the physics or the streets, also try every walk, which `stet t
 
     stet run --release slow/every_walk.stet
 
-## Questions for the owner
-
-1. **Should a boot in mid-swing catch on a curb?** Today it passes through, and is drawn as if it slid
-   over the top. It does that in over a quarter of the walks that reach the sea.
-2. **Has a tub reached the sea if it falls short of the line and skids in?** Today it hasn't: it floats
-   off with no splash, beside a card that says how it fell. That happens in about 600 settings.
-
 ## How it walks
 
 The tub is a single mass of 80 kg on two weightless, damped springs. When one boot lands, the other
@@ -48,7 +41,8 @@ The rules that the brief doesn't give:
   the starting one.
 - A boot is caught if the point under its ankle lands in a drain or on a curbstone. That landing isn't
   a step, leaves no footprint or bar, and has no part in the gait. If the other boot lands clear at
-  the same time, it's a landing like any other, but not a step. A boot in mid-swing catches on nothing.
+  the same time, it's a landing like any other, but not a step. If both are caught, the card names the
+  left. A boot in mid-swing catches on nothing.
 - The gait is read from the last four landings, from the fifth landing on. If all four are steps, it's
   a **gallop** when at least two came after a flight. With no flight, it's a **limp** when each step by
   one foot takes over 15% longer than each by the other, and otherwise a **stroll** when no step takes
@@ -61,6 +55,8 @@ The rules that the brief doesn't give:
   three seconds without a landing, and has been slower than 1 cm/s for the last of them. No setting
   sits down on today's streets, but many would on a flatter one.
 - A tub that has fallen and skids into a curb stops at its foot.
+- A tub that fails and then skids into the sea hasn't arrived, and gets no stamp or splash. If it ends
+  afloat, its card says that sliding doesn't count.
 - A stamp stays in the album, even if the walk that won it wouldn't win it today.
 - A saved stamp that can't be read costs only itself. A stagger's stamp counts as unreadable, and so does a
   second for the same street and gait. If nothing can be read, the album starts empty.
@@ -136,6 +132,8 @@ kept. Finding them among the damage is only tested.
 **At the sea, the score, the card and any new stamp name the same gait.** It's proved that from the
 moment of arrival, the gait worked out for the score is the one in the card's headline and on any new
 stamp, and that a walk which fails never gets such a headline (`rules/verdict.stet`, `rules/album.stet`).
+It's also proved that a card speaks of sliding just when a failed walk ends afloat. That afloat means in
+the water is only tested.
 
 The proofs stop at `rules/`. That the page shows their answers is only tested, and so is that the walk
 being played has the dials that are shown (a `tested claim` in `game.stet`).

@@ -21,6 +21,7 @@ view Card(walk: Walk) {
   <div class="ending gait-{walk.gait()?.name else "none"}">
     <h2>{@said.headline}</h2>
     <p>{@said.account}</p>
+    if @said.caveat is some(caveat) { <p>{caveat}</p> }
     if walk.ending == :arrived {
       <Reward walk={walk}/>
     } else {

@@ -28,7 +28,7 @@ pub fn of(street: Street, walk: Walk) -> Verdict {
   }
 
   steps = count_steps(walk.contacts).with_noun("step", "steps")
-  match walk.ending {
+  var verdict = match walk.ending {
     :arrived => Verdict {
       headline: "It {verb(walk.gait() else :stagger)} to the sea!",
       account: "That took {steps} and {(F64(walk.ended) / 1000.0).to_fixed(1)} seconds.",
@@ -54,6 +54,13 @@ pub fn of(street: Street, walk: Walk) -> Verdict {
       advice: "Try a narrower leg angle, or a harder shove.",
     }
   }
+
+  last = walk.tub_at(walk.duration()).body
+  if walk.ending != :arrived and motion.is_afloat(street, last.hip.x) {
+    verdict.caveat = "Sliding into the sea doesn't count."
+  }
+
+  verdict
 }
 
 table verb(gait: Gait) -> Str {
