@@ -1,4 +1,4 @@
-import test_tabs { BrowserTab, css, wait }
+import test_tabs { BrowserTab, becomes_true, css, role, wait }
 import ../helpers { choose_street, open_page, play_through, score, set_dials }
 
 with test_tabs
@@ -103,10 +103,56 @@ test "a hop leaves a print, but isn't counted as a step" {
   expect (prints, hops) == (25, 4) and score(tab)[0] == "20"
 }
 
-test "both prints of a jump, and the next one, are drawn as hops" {
+test "both prints of a jump, and the next one, are drawn hollow" {
   tab = play_through("loofah", 155, 195, 30)
   expect tab.count(css(".now .print")) == 14
   expect places(tab, ".now .hop", 14.0).sorted() == ["4.0", "4.5", "5.8"]
+}
+
+// The tips of this try's hollow prints, which have to be their spoken labels too.
+fn hollow_tips(tab: BrowserTab) -> List<Text> {
+  found = tips(tab, ".now").filter(tip => tip.contains(","))
+  expect found.size == tab.count(css(".now .hop"))
+  for tip in found {
+    expect tab.attribute(role(:img, tip), "data-tip") == some(tip)
+  }
+
+  found
+}
+
+test "the prints of a jump, and the next one, say that they're that" {
+  tab = play_through("steam", 140, 150, 26)
+  [left, right, next] = hollow_tips(tab) else panic("there aren't three")
+  expect left == "left at 7.57 m, a jump and not a step"
+  expect right == "right at 8.24 m, a jump and not a step"
+  expect next.ends_with(" m, after a jump and not a step")
+  expect tab.texts(css(".footprints .key .hollow")) == ["not a step"]
+
+  expect hollow_tips(play_through("loofah", 155, 195, 30))[2]
+    == "right at 5.82 m, after a jump and not a step"
+}
+
+test "a second jump running is a jump, and a later hop is a hop" {
+  expect hollow_tips(play_through("lather", 225, 190, 14)) == [
+    "left at 1.69 m, a jump and not a step",
+    "right at 1.08 m, a jump and not a step",
+    "left at 1.99 m, a jump and not a step",
+    "right at 2.37 m, a jump and not a step",
+    "left at 2.77 m, after a jump and not a step",
+    "right at 3.98 m, a hop and not a step",
+  ]
+}
+
+test "a boot that lands as the other is caught has jumped" {
+  expect tips(play_through("tepid", 160, 175, 27), ".now")
+    .reversed()[1]
+    .ends_with(" m, a jump and not a step")
+}
+
+test "a walk with no jump still has its hops" {
+  tab = play_through("lather", 145, 215, 14)
+  expect becomes_true(3s, () => tab.count(css(".stamp.won")) == 1)
+  expect hollow_tips(tab).has("right at 7.04 m, a hop and not a step")
 }
 
 test "the map has each crossing, with a curb on both sides" {
