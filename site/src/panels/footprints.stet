@@ -72,7 +72,7 @@ view Marks(trail: Trail) {
   for i, print in trail.prints key i {
     <i
       class="print {print.foot.name}"
-      class.hop={print.is_hop}
+      class.hop={print.misstep is not none}
       role="img"
       aria-label={describe(print)}
       tabindex="0"
@@ -96,5 +96,6 @@ view Marks(trail: Trail) {
 }
 
 fn describe(print: Print) -> Text {
-  "{print.foot.name} at {print.x.to_fixed(2)} m{if print.is_hop { ", a hop and not a step" } else { "" }}"
+  landing = "{print.foot.name} at {print.x.to_fixed(2)} m"
+  if print.misstep is some(misstep) { "{landing}, {misstep.words} and not a step" } else { landing }
 }

@@ -1,10 +1,17 @@
 // What a walk leaves on the street, as far as it has got.
-import ./contacts { Contact, Foot, is_step }
+import ./contacts { Contact, Foot, has_its_moment, is_step }
 import ./gait { Gait, gait_at }
 import ./walk { Walk }
 
-// Any print that isn't a step is marked as a hop, but for the one that the tub starts on.
-pub data Print { foot: Foot, x: F64, is_hop: Bool }
+// Why a landing isn't a step.
+pub table Misstep | words: Str {
+  jump            | "a jump"
+  after_jump      | "after a jump"
+  hop             | "a hop"
+}
+
+// The print that the tub starts on isn't a step, but nor is it a misstep.
+pub data Print { foot: Foot, x: F64, misstep: Misstep? }
 
 // A length of street over which the gait kept one name.
 pub data Spell { gait: Gait, from: F64, to: F64 }
@@ -19,7 +26,20 @@ pub fn of(walk: Walk, time: Int) -> Trail {
   claim every at, print in result.prints {
     print.foot == so_far[at].foot
       and identical(print.x, so_far[at].x)
-      and print.is_hop == (at > 0 and not is_step(so_far, at))
+      and (print.misstep is none) == (at == 0 or is_step(so_far, at))
+  }
+
+  // A hollow print says what happened. It's a hop only if the same boot landed alone twice running.
+  claim every at, print in result.prints {
+    if print.misstep is some(misstep) {
+      at > 0 and match misstep {
+        :jump => not has_its_moment(so_far, at)
+        :after_jump => has_its_moment(so_far, at) and not has_its_moment(so_far, at - 1)
+        :hop => has_its_moment(so_far, at)
+          and has_its_moment(so_far, at - 1)
+          and print.foot == so_far[at - 1].foot
+      }
+    }
   }
 
   // It's marked where the boot was caught or the tub gave way, and not where the skid ended.
@@ -43,7 +63,7 @@ fn prints(contacts: [Contact]) -> List<Print> {
     Print {
       foot: contacts[at].foot,
       x: contacts[at].x,
-      is_hop: at > 0 and not is_step(contacts, at),
+      misstep: if at > 0 and not is_step(contacts, at) { :hop } else { none },
     }
   })
 }

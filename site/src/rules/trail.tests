@@ -15,7 +15,7 @@ test "a hop is marked, and breaks a stroll into spells" {
     landing(:left, 4.5, 3500),
   ]
 
-  expect prints(contacts).filter(print => print.is_hop).map(print => print.x) == [5.5]
+  expect prints(contacts).filter(print => print.misstep is not none).map(print => print.x) == [5.5]
   expect spells(contacts)
     == [Spell { gait: :stroll, from: 4.0, to: 5.0 }, Spell { gait: :stagger, from: 5.0, to: 5.5 }]
 }
