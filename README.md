@@ -37,8 +37,10 @@ The rules that the brief doesn't give:
   alone. So when both land together, neither is a step, and nor is the next landing. Together means
   at the same recorded time: landings 2 ms apart are separate.
 - Boots that land together each leave a footprint and a bar in the contacts chart, and are two of the
-  landings that gaits are read from. The map draws every footprint that isn't a step as a hop, but for
-  the starting one.
+  landings that gaits are read from.
+- A footprint that isn't a step is drawn hollow, but for the starting one. Its tip calls it "a jump" if the
+  other boot landed at the same time, even if that one was caught, or else "after a jump" if the landing
+  before it was part of one, or else "a hop".
 - A boot is caught if the point under its ankle lands in a drain or on a curbstone. That landing isn't
   a step, leaves no footprint or bar, and has no part in the gait. If the other boot lands clear at
   the same time, it's a landing like any other, but not a step. If both are caught, the card names the
@@ -79,8 +81,9 @@ swings, and when it lifts or is ready to land, is only tested.
 **Steps are counted only when the feet land alternately.** It's proved that the count is the number
 of recorded landings by one boot alone that follow one by the other boot alone. It's never more than
 twice either foot's contacts, so hopping can't run it up, and a tub that only jumps on both boots scores
-nothing (`rules/contacts.stet`). Playing on never turns a step into a hop or a hop into a step, and
-but for the starting one, a footprint is marked as a hop just when it isn't counted (`rules/trail.stet`).
+nothing (`rules/contacts.stet`). Playing on never changes whether a landing is a step. But for the
+starting one, a footprint is hollow just when it isn't counted, and it's put down to a jump, the landing
+after one or a hop as defined above (`rules/trail.stet`). The words for those are only tested.
 
 **The gait is named from the recorded contacts.** The code that names it is given nothing else. It's
 proved to give the names defined above for any record, from the fifth landing on, never to call a hop or

@@ -22,7 +22,7 @@ pub view Footprints(children: view()) {
       <ul class="key">
         <li class="left">"left"</li>
         <li class="right">"right"</li>
-        <li class="hollow">"hop"</li>
+        <li class="hollow">"not a step"</li>
         <li class="faded">"last try"</li>
         <li class="curb">"curb"</li>
         <li class="drain">"drain"</li>

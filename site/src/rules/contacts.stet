@@ -44,7 +44,7 @@ pub fn is_step(contacts: [Contact], at: Size) -> Bool {
     and is_alone(contacts, at - 1)
 }
 
-fn is_alone(contacts: [Contact], at: Size) -> Bool {
+pub fn is_alone(contacts: [Contact], at: Size) -> Bool {
   require at < contacts.size
 
   for other, contact in contacts {

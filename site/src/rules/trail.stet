@@ -1,5 +1,5 @@
 // What a walk leaves on the street, as far as it has got.
-import ./contacts { Contact, Foot, has_its_moment, is_step }
+import ./contacts { Contact, Foot, has_its_moment, is_alone, is_step }
 import ./gait { Gait, gait_at }
 import ./walk { Walk }
 
@@ -60,12 +60,16 @@ pub fn of(walk: Walk, time: Int) -> Trail {
 
 fn prints(contacts: [Contact]) -> List<Print> {
   List.filled_by(contacts.size, at => {
-    Print {
-      foot: contacts[at].foot,
-      x: contacts[at].x,
-      misstep: if at > 0 and not is_step(contacts, at) { :hop } else { none },
-    }
+    Print { foot: contacts[at].foot, x: contacts[at].x, misstep: misstep_at(contacts, at) }
   })
+}
+
+fn misstep_at(contacts: [Contact], at: Size) -> Misstep? {
+  require at < contacts.size
+
+  if at == 0 or is_step(contacts, at) { return none }
+  if not is_alone(contacts, at) { return :jump }
+  if is_alone(contacts, at - 1) { :hop } else { :after_jump }
 }
 
 // A step backward adds no length, so spells never overlap.

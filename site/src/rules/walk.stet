@@ -281,7 +281,7 @@ pub fn Walk.contacts_by(self, time: Int) -> [Contact] {
   claim result.size <= @contacts.size and identical(result, @contacts[..result.size])
   claim every at, contact in @contacts { (at < result.size) == (contact.landed <= time) }
 
-  // What's shown as a step on the way is one at the end, and what's shown as a hop stays a hop.
+  // What's shown as a step on the way is one at the end, and what isn't never becomes one.
   claim every at in 0..result.size { is_step(result, at) == is_step(@contacts, at) }
 
   // From the ending on, the score counts the same record as the card.
