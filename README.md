@@ -141,9 +141,9 @@ the water is only tested.
 The proofs stop at `rules/`. That the page shows their answers is only tested, and so is that the walk
 being played has the dials that are shown (a `tested claim` in `game.stet`).
 
-Everything else is only tested too: the rest of the motion, that all 18 stamps can be won,
-the charts and the map's stretches of gait, a few pixels of the picture, links and saving. The moments
-that make a noise are tested, but how they sound isn't.
+Everything else is only tested too: the rest of the motion, that all 18 stamps can be won, the charts and
+the map's stretches of gait, what counts as a new try, a few pixels of the picture, links and saving. The
+moments that make a noise are tested, but how they sound isn't.
 
 ## The code
 

@@ -56,6 +56,7 @@ fn landing(before: Leg, after: Leg) -> F64? {
 pub proof fn favors_neither_leg(body: Body, setup: Setup, street: Street) {
   claim identical(walked(mirrored(body), setup, street), mirrored(walked(body, setup, street)))
 
+  // The two pushes add up the same in either order, even in floating point.
   spec left = body.left.push(body.hip, body.velocity, setup.newtons_per_meter())
   spec right = body.right.push(body.hip, body.velocity, setup.newtons_per_meter())
   prove identical(left + right, right + left)

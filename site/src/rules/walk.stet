@@ -156,6 +156,8 @@ fn walk_to_ending(edit film: Film, edit record: List<Contact>, street: Street) -
     // The record keeps up with the film, a tick at a time.
     invariant is_current(record, film.latest().body, film.duration())
       and is_faithful(record, film, street)
+
+    // No earlier tick should have ended the walk.
     invariant goes_on(film.frames, street)
     decreases longest_walk_ms - film.duration()
 
@@ -200,7 +202,12 @@ fn walk_a_tick(edit film: Film, edit record: List<Contact>, street: Street) -> E
   if not film.add(body) { return :stood_still }
 
   time = film.duration()
-  if record_boots(edit record, before, body, street, time) is some(caught) { return caught }
+  if record_boots(edit record, before, body, street, time) is some(caught) {
+    // Of all the endings, this one takes the prover longest to find by itself.
+    prove is_rightly_ended(film.frames, caught, street)
+    return caught
+  }
+
   if body.hip.x >= street.length { return :arrived }
   collapse(film, street, last_landed)
 }
