@@ -69,6 +69,30 @@ The rules that the brief doesn't give:
   try. It plays from the top, and the last try's footprints and mishap stay. When it's then carried back,
   it leaves the footprints that it has made since that start.
 
+## The logbook
+
+Each street has a logbook, with a list, a chart and a line by the dials that says how their setting ended.
+
+- A walk is entered when play reaches its ending, and not if it's carried back sooner. There's one entry for
+  each setting of the three dials, so walking it again changes nothing, not even its age.
+- An entry gives the dials, how the walk ended, the score at that ending, and an arrival's time. Sliding into
+  the sea is a failure.
+- The list has the arrivals, quickest first, and then the failures, furthest first by the distance shown. Ties
+  go to the older entry.
+- The list can be narrowed to any one of the four gaits, and stays so from street to street. A walk that was
+  too short to have a gait is only under "All".
+- The chart has a mark for each leg angle and stiffness in the list, which stands for its first listed entry.
+- Choosing a mark or a row is the same as turning the dials to it. So if they're there already, a walk goes on.
+- A best time is the first listed arrival in a stroll, a limp or a gallop. A new entry that beats one says so
+  on its card, until the walk is started again. A gait's first arrival doesn't, and nor does a tie.
+- A street keeps 200 entries. One more pushes out the oldest that's neither a best time nor a stamp's walk,
+  and that setting is then untried. A best time that the new entry has just beaten can be the one to go.
+- Only an entry's street, dials and age are saved, each entry by itself. The rest is worked out by walking it
+  again, unseen, when its street is first shown. So it stays true if the physics or a street changes.
+- A saved entry that can't be read costs only itself. If two tabs enter walks at the same moment, both are
+  kept, and either may count as the older.
+- A stamp's walk that's missing from the logbook is entered when the page opens, in the order won.
+
 ## The rules, and how they're kept
 
 **The record is true to the legs.** Steps and gaits are both read from a record of contacts. It's
