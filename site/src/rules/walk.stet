@@ -326,3 +326,9 @@ pub fn Walk.scored_gait(self, time: Int) -> Gait? {
   if @ending == :arrived and time >= @ended { return @gait() else :stagger }
   gait.gaits(@contacts_by(time)).last()
 }
+
+// The distance that the score gives at this time. A skid after a fall doesn't count.
+pub fn Walk.scored_decimeters(self, street: Street, time: Int) -> Int {
+  meters = @tub_at(min(time, @ended)).body.hip.x.clamp(0.0, street.length)
+  (meters * 10.0).round().to_int() else panic("the tub isn't anywhere")
+}

@@ -1,0 +1,66 @@
+// What the logbook says about one setting of the dials.
+import ./contacts { Time, count_steps }
+import ./gait { Gait }
+import ./setup { Setup }
+import ./street { Street }
+import ./walk { Ending, Walk }
+
+pub type Outcome = sea(time: Time) | drain | curb | nose | backward | sitting
+
+// The steps, the gait and the distance are the score's, at the moment that the walk ended.
+pub data Entry { setup: Setup, outcome: Outcome, steps: Int, gait: Gait?, decimeters: Int }
+
+pub fn Entry.new(street: Street, setup: Setup) -> Entry {
+  spec walked = Walk(street, setup)
+  claim result.setup == setup
+  claim result.steps == count_steps(walked.contacts_by(walked.ended))
+  claim result.gait == walked.scored_gait(walked.ended)
+  claim result.decimeters == walked.scored_decimeters(street, walked.ended)
+  claim match result.outcome {
+    :sea(time) => walked.ending == :arrived and time == walked.ended
+    :drain => walked.ending is :caught(:drain, _, _)
+    :curb => walked.ending is :caught(:curb, _, _)
+    :nose => walked.ending == :fell_forward
+    :backward => walked.ending == :fell_backward
+    :sitting => walked.ending == :stood_still
+  }
+
+  walk = Walk(street, setup)
+  Entry {
+    setup,
+    outcome: outcome_of(walk.ending, walk.ended),
+    steps: count_steps(walk.contacts),
+    gait: walk.scored_gait(walk.ended),
+    decimeters: walk.scored_decimeters(street, walk.ended),
+  }
+}
+
+fn outcome_of(ending: Ending, ended: Time) -> Outcome {
+  match ending {
+    :arrived => :sea(ended)
+    :caught(hazard, _, _) => if hazard == :drain { :drain } else { :curb }
+    :fell_forward => :nose
+    :fell_backward => :backward
+    :stood_still => :sitting
+  }
+}
+
+// Only an arrival has a time.
+pub fn Entry.time(self) -> Time? {
+  if @outcome is :sea(time) { time } else { none }
+}
+
+pub fn Outcome.word(self) -> Str {
+  match self {
+    :sea(_) => "sea"
+    :drain => "drain"
+    :curb => "curb"
+    :nose => "nose"
+    :backward => "backward"
+    :sitting => "sitting"
+  }
+}
+
+pub fn in_seconds(time: Time) -> Text { "{time / 1000}.{(time % 1000).zero_pad(3)} s" }
+
+pub fn in_meters(decimeters: Int) -> Text { "{decimeters / 10}.{decimeters % 10} m" }
