@@ -1,5 +1,6 @@
 // What the player has chosen, and how far the page has played the walk that came of it.
 import storage
+import ./logbooks
 import ./rules/album as albums { Album, Stamp }
 import ./rules/contacts { Contact }
 import ./rules/cues
@@ -134,4 +135,6 @@ fn finish(finished: Walk) {
   if finished.ending == :arrived {
     @has_won_stamp = @saved_album.change(it => it.award(where_walked, finished))
   }
+
+  logbooks.enter(where_walked, finished.setup())
 }

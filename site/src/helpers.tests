@@ -1,4 +1,4 @@
-import test_tabs { BrowserTab, css, open_tab, wait }
+import test_tabs { BrowserTab, becomes_true, css, open_tab, wait }
 
 // A low frame rate keeps a whole walk quick to play.
 pub fn open_page(address: Str = "/") -> BrowserTab {
@@ -29,3 +29,14 @@ pub fn score(tab: BrowserTab) -> List<Text> { tab.texts(css(".score dd")) }
 pub fn choose_street(tab: BrowserTab, title: Str) { tab.click(css(".street-name", text: title)) }
 
 pub fn ending(tab: BrowserTab) -> List<Text> { tab.texts(css(".ending h2, .ending p")) }
+
+// Plays a walk until its card is up.
+pub fn play(tab: BrowserTab, angle: Int, stiffness: Int, shove: Int) {
+  set_dials(tab, angle, stiffness, shove)
+  tab.click("Fast forward")
+  tab.click(css(".go"))
+  expect becomes_true(8s, () => tab.count(css(".ending")) == 1)
+}
+
+// The line by the dials.
+pub fn tried(tab: BrowserTab) -> Text { tab.texts(css(".tried")).join("") }

@@ -5,11 +5,15 @@
 .dial small { color: var(--muted-foreground); font-size: 0.75rem }
 .dial small:last-child { text-align: end }
 .dial input { width: 100%; min-width: 0 }
+
+/* It keeps its room while it's empty, so that the buttons don't move under a finger. */
+.tried { height: 1rem; margin: -4px 0 -2px; color: var(--muted-foreground); font-size: 0.85rem; line-height: 1rem }
+
 footer { display: flex; gap: 8px; margin: 0; padding: 0; border: 0 }
 footer button { height: 2.75rem }
 .go { flex: 1; font-size: 1.1rem; font-weight: 700 }
 
 @media (700px <= width < 1000px) {
   .controls { display: grid; grid-area: auto / span 2; grid-template-columns: repeat(3, 1fr); gap: 8px 20px }
-  footer { grid-column: span 3 }
+  .tried, footer { grid-column: span 3 }
 }

@@ -1,6 +1,7 @@
 // The three dials, and the button that lets go.
 import icons { Icon }
 import ../game
+import ../logbooks
 import ../rules/setup { Dial }
 
 table ends(dial: Dial) -> (Str, Str) {
@@ -12,6 +13,11 @@ table ends(dial: Dial) -> (Str, Str) {
 pub view Controls() {
   <form class="panel controls" aria-label="Set up the tub" on.submit={game.let_go()}>
     for dial in Dial.all { <Slider dial={dial}/> }
+    <p class="tried" aria-live="polite">
+      if game.walk is none and logbooks.book is some(book) {
+        {book.find(game.setup)?.summary() else "Not tried yet."}
+      }
+    </p>
     <footer>
       <button class="primary go">
         if game.walk is none { "Let go" } else { "Go again" }

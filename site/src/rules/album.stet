@@ -30,6 +30,11 @@ pub fn Album.find(self, place: Place, gait: Gait) -> Stamp? {
   @stamps.first_where(stamp => stamp.place == place and stamp.gait == gait)
 }
 
+// The settings that won a street's stamps.
+pub fn Album.setups_on(self, place: Place) -> List<Setup> {
+  @stamps.filter(stamp => stamp.place == place).map(stamp => stamp.setup)
+}
+
 // Returns true if the walk won a stamp that the album didn't have.
 pub fn Album.award(edit self, place: Place, walk: Walk) -> Bool {
   claim result

@@ -61,6 +61,19 @@ pub fn Outcome.word(self) -> Str {
   }
 }
 
+// How it ended, with its time or its distance.
+pub fn Entry.summary(self) -> Text {
+  distance = in_meters(@decimeters)
+  match @outcome {
+    :sea(time) => "Reached the sea in {in_seconds(time)}."
+    :drain => "Went down a drain after {distance}."
+    :curb => "Tripped on a curb after {distance}."
+    :nose => "Fell on its nose after {distance}."
+    :backward => "Toppled backward after {distance}."
+    :sitting => "Ended up sitting after {distance}."
+  }
+}
+
 pub fn in_seconds(time: Time) -> Text { "{time / 1000}.{(time % 1000).zero_pad(3)} s" }
 
 pub fn in_meters(decimeters: Int) -> Text { "{decimeters / 10}.{decimeters % 10} m" }

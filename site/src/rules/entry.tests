@@ -32,6 +32,26 @@ test "the distance is the hip's, to a tenth of a meter and within the street" (
   expect in_meters(Entry(street, setup).decimeters) == "{x.to_fixed(1)} m"
 }
 
+test "a summary says how it ended, with the time or the distance" {
+  summaries = [Outcome.sea(7480), :drain, :curb, :nose, :backward, :sitting].map(
+    outcome => Entry {
+      setup: setup.opening,
+      outcome,
+      steps: 8,
+      gait: none,
+      decimeters: 66,
+    }.summary()
+  )
+  expect summaries == [
+    "Reached the sea in 7.480 s.",
+    "Went down a drain after 6.6 m.",
+    "Tripped on a curb after 6.6 m.",
+    "Fell on its nose after 6.6 m.",
+    "Toppled backward after 6.6 m.",
+    "Ended up sitting after 6.6 m.",
+  ]
+}
+
 test in_seconds {
   2      => "0.002 s"
   7080   => "7.080 s"

@@ -1,0 +1,74 @@
+// The streets' logbooks, which are worked out from the tries that the browser has saved.
+import storage
+import ./game
+import ./rules/entry { Entry }
+import ./rules/logbook { Logbook }
+import ./rules/setup { Setup }
+import ./rules/streets { Place }
+import ./rules/tries { Try, key_for }
+
+// A walk takes about 2 ms to work out, so this many don't cost a frame.
+const walks_at_once = 3
+
+live saved = storage.records<Try>("logbook")
+live tries_here = tries.on(game.place, @saved.all)
+
+// The entries that have been worked out so far, and the streets that have been caught up with.
+var known = Map<(Place, Setup), Entry>()
+var opened = Set<Place>()
+
+// The chosen street's. It's none for a moment, when that's first shown.
+pub live book: Logbook? = if @opened.has(game.place) { book_of(game.place) } else { none }
+
+fn book_of(place: Place) -> Logbook {
+  stamped = game.album.setups_on(place)
+  var built = Logbook()
+  for tried in tries.on(place, @saved.all) {
+    // One that another tab has just saved comes in once it has been worked out.
+    if @known.get((place, tried.setup)) is some(entry) { built.enter(entry, stamped) }
+  }
+
+  built
+}
+
+task keep_up {
+  restart on game.place, @tries_here
+
+  await catch_up(game.place)
+}
+
+fn catch_up(place: Place) {
+  await until not @saved.is_loading
+  loop {
+    unknown = tries.on(place, @saved.all).filter(tried => not @known.has((place, tried.setup)))
+    if unknown.is_empty() { break }
+    for at, tried in unknown {
+      if at > 0 and at % walks_at_once == 0 { await sleep(1ms) }
+      _ = work_out(place, tried.setup)
+    }
+  }
+
+  @opened.add(place)
+}
+
+fn work_out(place: Place, setup: Setup) -> Entry {
+  if @known.get((place, setup)) is some(entry) { return entry }
+  entry = Entry(place.street(), setup)
+  @known[(place, setup)] = entry
+  entry
+}
+
+pub action enter(place: Place, setup: Setup) {
+  queue if running
+
+  await catch_up(place)
+  var changed = book_of(place)
+  if changed.find(setup) is not none { return }
+  changed.enter(work_out(place, setup), game.album.setups_on(place))
+
+  earlier = tries.on(place, @saved.all)
+  @saved.set(key_for(place, setup), Try { place, setup, order: tries.next_order(earlier) })
+  for tried in earlier {
+    if changed.find(tried.setup) is none { @saved.remove(key_for(place, tried.setup)) }
+  }
+}

@@ -1,0 +1,30 @@
+// What's saved of the logbooks. It's only which settings were played, and in what order, so that
+// nothing saved can be wrong about how a walk ends.
+import json { Json }
+import ./setup { Setup }
+import ./streets { Place }
+
+pub data Try { place: Place, setup: Setup, order: Int }
+pub Try is Json
+
+// Each setting is saved under a key of its own, so two tabs never write over each other's.
+pub fn key_for(place: Place, setup: Setup) -> Text {
+  "{place.name}-{setup.angle}-{setup.stiffness}-{setup.shove}"
+}
+
+// A street's tries, oldest first. Tabs that save at the same moment can give two the same order.
+pub fn on(place: Place, saved: Map<Text, Try>) -> List<Try> {
+  var found = List<Try>()
+  for key, tried in saved {
+    // One that disagrees with its key is damaged, and could give away a walk that nobody played.
+    if tried.place == place and key == key_for(place, tried.setup) { found.push(tried) }
+  }
+
+  found.sorted_by(tried => (tried.order, key_for(place, tried.setup)))
+}
+
+// Damage can leave an order that has no next, and that mustn't stop later walks from being saved.
+pub fn next_order(tries: [Try]) -> Int {
+  latest = tries.map(tried => tried.order).max() else 0
+  latest.checked_add(1) else latest
+}

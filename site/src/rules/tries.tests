@@ -1,0 +1,26 @@
+fn tried(place: Place, shove: Int, order: Int) -> Try {
+  Try { place, setup: Setup { ..setup.opening, shove }, order }
+}
+
+fn saved(tries: [Try]) -> Map<Text, Try> { Map.of(tries, it => (key_for(it.place, it.setup), it)) }
+
+test "a street's tries come oldest first, in whatever order they're read" {
+  tries = [
+    tried(:lather, 20, 10), tried(:steam, 9, 1), tried(:lather, 19, 10), tried(:lather, 30, 9),
+  ]
+  for read in [saved(tries), saved(tries.reversed())] {
+    expect on(:lather, read).map(it => Int(it.setup.shove)) == [30, 19, 20]
+  }
+}
+
+test "a try whose street or dials have been damaged is left out" {
+  var damaged = Map<Text, Try>()
+  damaged["lather-180-120-12"] = tried(:lather, 13, 1)
+  damaged["lather-180-120-14"] = tried(:steam, 14, 2)
+  expect Place.all.all(place => on(place, damaged).is_empty())
+}
+
+test "a new try comes after the others, even if one's order is absurd" {
+  expect next_order([]) == 1 and next_order([tried(:lather, 2, 7), tried(:lather, 3, 4)]) == 8
+  expect next_order([tried(:lather, 2, Int.max_value())]) == Int.max_value()
+}
