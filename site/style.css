@@ -50,6 +50,19 @@ main {
 .key li { margin: 0 }
 .key li::before { content: ""; display: inline-block; width: 9px; height: 9px; margin-right: 4px; border-radius: 3px; background: var(--mark); box-shadow: 0 0 0 1px var(--edge) }
 
+/* The logbook goes down the side if there's room. */
+@media (width >= 1280px) {
+  main { display: grid; grid-template: auto 1fr auto / minmax(0, 1fr) 350px; max-width: 1920px; min-height: min(100dvh, 1120px) }
+  .masthead { grid-column: span 2 }
+  .stage { max-height: none }
+  .deck { grid-template-columns: clamp(290px, 23vw, 340px) minmax(0, 1fr) minmax(0, 1fr) }
+}
+
+/* Otherwise it's below the deck, and the picture still takes the rest of the first screen. */
+@media (700px <= width < 1280px) {
+  .stage { min-height: clamp(305px, 100dvh - 400px, 760px) }
+}
+
 @media (width < 1180px) {
   .masthead { flex-wrap: wrap; justify-content: space-between }
 }
@@ -65,5 +78,12 @@ main {
   .masthead h1 { font-size: 1.2rem }
   .stage { display: grid; flex: none; min-height: 0; max-height: none }
   .stage canvas { position: static; grid-area: 1 / 1; height: 330px }
-  .deck { display: flex; flex-direction: column; gap: 8px }
+  .deck { display: contents }
+}
+
+/* The dials stay in sight while the logbook scrolls up beneath them, and the focus stays clear of them. */
+@media (width < 700px) and (height >= 560px) {
+  .controls { position: sticky; top: 0; z-index: 1 }
+  .panel:not(.controls) { isolation: isolate }
+  .panel:not(.controls) :is(button, input, [tabindex]) { scroll-margin-top: 260px }
 }

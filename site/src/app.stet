@@ -7,6 +7,7 @@ import ./panels/budget { Budget }
 import ./panels/controls { Controls }
 import ./panels/ending { Ending }
 import ./panels/footprints { Footprints }
+import ./panels/logbook { Logbook }
 import ./panels/replay { Replay }
 import ./panels/rhythm { Rhythm }
 import ./panels/score { Score }
@@ -25,6 +26,7 @@ view Page() {
     </header>
     <tabs.Panel id="streets" class="stage"><Stage/><Score/><Goal/><Ending/></tabs.Panel>
     <div class="deck"><Controls/><Footprints><Replay/></Footprints><Rhythm/><Budget/></div>
+    <Logbook/>
     <toasts.ToastList/>
     <tooltips.Tooltips/>
   </main>

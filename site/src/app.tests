@@ -74,11 +74,11 @@ test "on a phone the score can still be read once a boot has gone down a drain" 
 test "no card or panel covers another, in a window of any size" {
   set_time_limit(120s)
   tab = play_through("lather", 190, 165, 6)
-  for width in [320, 390, 699, 700, 999, 1000, 1180, 1920] {
+  for width in [320, 390, 699, 700, 999, 1000, 1180, 1279, 1280, 1920] {
     for height in [360, 1080] {
       tab.resize(width, height)
       boxes = tab.bounding_boxes(css(".masthead, .score, .goal, .ending, .panel"))
-      expect boxes.size == 8
+      expect boxes.size == 9
       for at, box in boxes { expect not boxes[..at].any(other => overlaps(box, other)) }
     }
   }

@@ -5,7 +5,7 @@ import ./rules/album as albums { Album, Stamp }
 import ./rules/contacts { Contact }
 import ./rules/cues
 import ./rules/energy { Tub }
-import ./rules/setup as setups { Dial }
+import ./rules/setup as setups { Dial, Setup }
 import ./rules/streets { Place }
 import ./rules/trail as trails { Trail }
 import ./rules/walk as walks { Walk }
@@ -46,9 +46,10 @@ pub live tub: Tub = if @walk is some(walk) { walk.tub_at(@time) } else { Tub(@se
 pub live contacts: List<Contact> = if @walk is some(walk) { walk.contacts_by(@time) } else { [] }
 pub live trail = if @walk is some(walk) { trails.of(walk, @time) } else { Trail {} }
 
+pub fn turn(dial: Dial, tenths: Int) { turn_to(@setup.turned(dial, tenths)) }
+
 // There's no steering, so turning a dial takes the tub back to the top.
-pub fn turn(dial: Dial, tenths: Int) {
-  turned = @setup.turned(dial, tenths)
+pub fn turn_to(turned: Setup) {
   if turned == @setup { return }
   carry_back()
   @setup = turned
@@ -63,8 +64,7 @@ pub fn go_to(chosen: Place) {
 
 pub fn watch_again(stamp: Stamp) {
   go_to(stamp.place)
-  if stamp.setup != @setup { carry_back() }
-  @setup = stamp.setup
+  turn_to(stamp.setup)
   let_go()
 }
 

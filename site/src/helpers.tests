@@ -1,3 +1,4 @@
+import json
 import test_tabs { BrowserTab, becomes_true, css, open_tab, wait }
 
 // A low frame rate keeps a whole walk quick to play.
@@ -40,3 +41,38 @@ pub fn play(tab: BrowserTab, angle: Int, stiffness: Int, shove: Int) {
 
 // The line by the dials.
 pub fn tried(tab: BrowserTab) -> Text { tab.texts(css(".tried")).join("") }
+
+// The logbook's rows that are in view, or near it.
+pub fn rows(tab: BrowserTab) -> List<Text> { tab.texts(css(".entries tr:has(button)")) }
+
+pub fn narrow_to(tab: BrowserTab, title: Str) {
+  tab.click(css(".logbook header button", text: title))
+}
+
+pub type Dials = (Int, Int, Int)
+
+// Opens the page as if these had been played on Lather Lane, in this order, but won no stamps.
+pub fn open_with_tries(played: [Dials]) -> BrowserTab {
+  tab = open_page()
+  for at, (angle, stiffness, shove) in played {
+    tab.store_file(
+      "logbook/lather-{angle}-{stiffness}-{shove}",
+      json.fill(
+        `{"place":"lather","setup":{"angle":?,"stiffness":?,"shove":?},"order":?}`,
+        angle,
+        stiffness,
+        shove,
+        at + 1,
+      ),
+    )
+  }
+
+  tab.reload()
+  expect becomes_true(5s, () => tried(tab) != "")
+  tab
+}
+
+pub const seven_tries: List<Dials> = [
+  (100, 60, 4), (225, 120, 14), (225, 120, 16), (180, 120, 19), (225, 120, 4), (180, 120, 12),
+  (180, 120, 29),
+]

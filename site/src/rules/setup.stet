@@ -32,9 +32,12 @@ pub fn Setup.tenths(self, dial: Dial) -> Int {
   }
 }
 
-pub fn Setup.reading(self, dial: Dial) -> Text {
-  "{@tenths(dial) / 10}.{@tenths(dial) % 10}{dial.unit}"
-}
+fn Setup.figure(self, dial: Dial) -> Text { "{@tenths(dial) / 10}.{@tenths(dial) % 10}" }
+
+pub fn Setup.reading(self, dial: Dial) -> Text { "{@figure(dial)}{dial.unit}" }
+
+// All three dials, as in "18.0 / 12.0 / 1.2".
+pub fn Setup.figures(self) -> Text { Dial.all.map(dial => @figure(dial)).join(" / ") }
 
 // Turns one dial to the notch that's nearest to `tenths`.
 pub fn Setup.turned(self, dial: Dial, tenths: Int) -> Setup {

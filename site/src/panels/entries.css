@@ -1,0 +1,18 @@
+.entries { width: auto; max-width: 100%; max-height: 320px; margin: 0; padding: 0; background: none; font-size: 11px; font-variant-numeric: tabular-nums; scrollbar-width: thin }
+.entries :global(th), .entries :global(td) { height: 28px; padding: 0 2px; font-size: inherit; vertical-align: middle }
+
+/* All six columns fit a phone, each with room for its longest text. */
+.entries :global(table) { width: 100%; min-width: 0 }
+.entries :global(th:nth-child(1)) { width: 27% }
+.entries :global(th:nth-child(2)) { width: 16.5% }
+.entries :global(th:nth-child(3)) { width: 10.5% }
+.entries :global(th:nth-child(4)) { width: 15.5%; padding-inline-start: 6px }
+.entries :global(td:nth-child(4)) { padding-inline: 6px 0 }
+.entries :global(th:nth-child(5)) { width: 15% }
+
+.row-link { font: inherit; font-weight: 600 }
+.named { color: var(--gait); font-weight: 700 }
+
+@media (width >= 1280px) {
+  .entries { min-height: 0; max-height: none }
+}

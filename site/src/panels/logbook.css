@@ -1,0 +1,8 @@
+.logbook { display: flex; flex-direction: column; gap: 6px; padding-inline: 8px }
+h2 { padding-inline-start: 6px }
+.segmented button { padding-inline: 6px; font-size: 0.75rem }
+
+/* It's as high as the picture and the deck beside it, however long its list is. */
+@media (width >= 1280px) {
+  .logbook { grid-area: 2 / 2 / span 2; contain: size }
+}
