@@ -76,3 +76,13 @@ pub const seven_tries: List<Dials> = [
   (100, 60, 4), (225, 120, 14), (225, 120, 16), (180, 120, 19), (225, 120, 4), (180, 120, 12),
   (180, 120, 29),
 ]
+
+// Every shove at 10.0° and 6.0 kN/m, then at 6.5, and so on. None of them arrives.
+pub fn nose_dives(count: Size) -> List<Dials> {
+  List.filled_by(count, at => (100, 60 + at / 31 * 5, 2 + at % 31))
+}
+
+// An album from before there were logbooks. Its limp now ends in the drain.
+pub const old_album = `{"stamps":[`
+  + `{"place":"lather","gait":"limp","setup":{"angle":225,"stiffness":120,"shove":14}},`
+  + `{"place":"lather","gait":"stroll","setup":{"angle":180,"stiffness":120,"shove":12}}]}`

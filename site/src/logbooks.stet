@@ -58,8 +58,18 @@ fn work_out(place: Place, setup: Setup) -> Entry {
   entry
 }
 
+task enter_stamps {
+  for stamp in game.album.stamps { enter(stamp.place, stamp.setup) }
+}
+
 pub action enter(place: Place, setup: Setup) {
   queue if running
+
+  await until not @saved.is_loading
+
+  // This spares the page from working out every street that has a stamp, each time that it opens.
+  is_saved = tries.on(place, @saved.all).any(tried => tried.setup == setup)
+  if is_saved and game.album.setups_on(place).has(setup) { return }
 
   await catch_up(place)
   var changed = book_of(place)
