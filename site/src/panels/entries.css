@@ -1,5 +1,5 @@
 .entries { width: auto; max-width: 100%; max-height: 320px; margin: 0; padding: 0; background: none; font-size: 11px; font-variant-numeric: tabular-nums; scrollbar-width: thin }
-.entries :global(th), .entries :global(td) { height: 28px; padding: 0 2px; font-size: inherit; vertical-align: middle }
+.entries :global(th), .entries :global(td) { height: 28px; padding: 0 2px; font-size: inherit; line-height: 27px }
 
 /* All six columns fit a phone, each with room for its longest text. */
 .entries :global(table) { width: 100%; min-width: 0 }

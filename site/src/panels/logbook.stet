@@ -3,6 +3,7 @@ import ../game
 import ../logbooks
 import ../rules/gait { Gait }
 import ../rules/listing
+import ./chart { Chart }
 import ./entries { Entries }
 
 pub view Logbook() {
@@ -21,6 +22,7 @@ pub view Logbook() {
         }
       </div>
     </header>
+    <Chart listed={@listed else []}/>
 
     // Another list starts from its top.
     <Entries key={(game.place, @only)} listed={@listed} empty={how_to_fill(@only)}/>

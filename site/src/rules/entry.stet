@@ -74,6 +74,13 @@ pub fn Entry.summary(self) -> Text {
   }
 }
 
+// All that the entry says, on one line.
+pub fn Entry.in_full(self) -> Text {
+  (steps, gait) = (@steps.with_noun("step", "steps"), @gait?.title else "no gait")
+  line = "{@setup.figures()}: {@outcome.word()}, {steps}, {gait}, {in_meters(@decimeters)}"
+  if @time() is some(time) { "{line}, {in_seconds(time)}" } else { line }
+}
+
 pub fn in_seconds(time: Time) -> Text { "{time / 1000}.{(time % 1000).zero_pad(3)} s" }
 
 pub fn in_meters(decimeters: Int) -> Text { "{decimeters / 10}.{decimeters % 10} m" }
