@@ -117,3 +117,14 @@ test "neither the boot in the drain nor the skid that follows adds to the score"
   wait(9s)
   expect score(tab) == ["13", "Stroll", "10.9 m"]
 }
+
+test "the line by the dials comes and goes without moving the buttons" {
+  tab = open_page()
+  for width in [360, 800, 1280] {
+    tab.resize(width, 800)
+    before = tab.bounding_box("Carry it back")
+    tab.click("Let go")
+    expect tab.bounding_box("Carry it back") == before
+    tab.click("Carry it back")
+  }
+}

@@ -8,6 +8,7 @@
 
 /* It keeps its room while it's empty, so that the buttons don't move under a finger. */
 .tried { height: 1rem; margin: -4px 0 -2px; color: var(--muted-foreground); font-size: 0.85rem; line-height: 1rem }
+.tried p { margin: 0 }
 
 footer { display: flex; gap: 8px; margin: 0; padding: 0; border: 0 }
 footer button { height: 2.75rem }
