@@ -89,6 +89,7 @@ pub fn let_go() {
 fn return_to_top() {
   @has_ended = false
   @has_won_stamp = false
+  logbooks.forget_gain()
   @playhead = 0.0
 }
 

@@ -1,6 +1,7 @@
 // The streets' logbooks, which are worked out from the tries that the browser has saved.
 import storage
 import ./game
+import ./rules/contacts { Time }
 import ./rules/entry { Entry }
 import ./rules/logbook { Logbook }
 import ./rules/setup { Setup }
@@ -19,6 +20,18 @@ var opened = Set<Place>()
 
 // The chosen street's. It's none for a moment, when that's first shown.
 pub live book: Logbook? = if @opened.has(game.place) { book_of(game.place) } else { none }
+
+// The walk that has just beaten a best time, and by how much.
+var beaten: (Place, Setup, Time)? = none
+
+// How much the walk that's being shown took off a best time, if it did.
+pub live gain: Time? = if @beaten is some((place, setup, by)) and (place, setup) == (game.place, game.setup) {
+  by
+} else {
+  none
+}
+
+pub fn forget_gain() { @beaten = none }
 
 fn book_of(place: Place) -> Logbook {
   stamped = game.album.setups_on(place)
@@ -74,7 +87,9 @@ pub action enter(place: Place, setup: Setup) {
   await catch_up(place)
   var changed = book_of(place)
   if changed.find(setup) is not none { return }
-  changed.enter(work_out(place, setup), game.album.setups_on(place))
+  entry = work_out(place, setup)
+  if changed.gain(entry) is some(by) { @beaten = (place, setup, by) }
+  changed.enter(entry, game.album.setups_on(place))
 
   earlier = tries.on(place, @saved.all)
   @saved.set(key_for(place, setup), Try { place, setup, order: tries.next_order(earlier) })

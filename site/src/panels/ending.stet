@@ -1,7 +1,9 @@
 // The card that says how the walk ended, and what to try next.
 import icons { Icon }
 import ../game
+import ../logbooks
 import ../rules/album
+import ../rules/entry { in_seconds }
 import ../rules/verdict
 import ../rules/walk { Walk }
 import ./stamps
@@ -40,6 +42,9 @@ view Reward(walk: Walk) {
     </p>
   } else if walk.gait() == some(:stagger) {
     <p>"No gait lasted for most of the way, so there's no stamp."</p>
+  }
+  if logbooks.gain is some(gain) and walk.gait() is some(gait) {
+    <p class="prize"><Icon name={icons.timer}/>"New best {gait.name}, by {in_seconds(gain)}!"</p>
   }
   if @missing is some(gait) {
     <p class="advice">"Can you make it {gait.name}? {stamps.hint(gait)}"</p>

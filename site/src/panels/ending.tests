@@ -1,5 +1,7 @@
-import test_tabs { css, wait }
-import ../helpers { ending, play_through, score }
+import test_tabs { BrowserTab, css, wait }
+import ../helpers {
+  choose_street, dials, ending, old_album, open_page, open_with_tries, play, play_through, score,
+}
 
 with test_tabs
 
@@ -21,4 +23,66 @@ test "the card of one that stays ashore says nothing of sliding" {
   expect ending(tab).size == 3 and ending(tab)[0] == "It tripped on the curb."
   expect ending(tab)[1].starts_with("The right boot landed at 14.8 m.")
   expect ending(tab)[2] == "A small turn of any dial moves every footprint."
+}
+
+fn news(tab: BrowserTab) -> List<Text> { ending(tab).filter(line => line.contains("best")) }
+
+// What's beside the stamps for the stroll, the limp and the gallop.
+fn bests(tab: BrowserTab) -> List<Text> {
+  ["stroll", "limp", "gallop"].map(gait => tab.texts(css(".goal .gait-{gait} .best")).join(""))
+}
+
+test "a card speaks of a new best, but not for a first arrival, a tie, a repeat or a stagger" {
+  set_time_limit(120s)
+  tab = open_page()
+  expect bests(tab) == ["", "", ""]
+  for _ in 0..2 {
+    play(tab, 180, 120, 12)
+    expect news(tab).is_empty() and bests(tab) == ["best 7.480 s", "", ""]
+  }
+
+  play(tab, 180, 120, 18)
+  expect news(tab) == ["New best stroll, by 0.214 s!"]
+  for (angle, stiffness, shove) in [(180, 120, 18), (165, 125, 14), (180, 120, 18), (100, 140, 4)] {
+    play(tab, angle, stiffness, shove)
+    expect news(tab).is_empty()
+  }
+
+  for _ in 0..2 {
+    expect tab.texts(css(".entries button"))
+      == ["10.0 / 14.0 / 0.4", "18.0 / 12.0 / 1.8", "16.5 / 12.5 / 1.4", "18.0 / 12.0 / 1.2"]
+    expect bests(tab) == ["best 7.266 s", "", ""]
+    tab.reload()
+
+    // The logbook pauses as it opens, and a test's clock stands still until it waits.
+    wait(10ms)
+  }
+
+  tab.click("Watch your stroll again")
+  expect dials(tab) == ["18.0°", "12.0 kN/m", "1.2 m/s"]
+  choose_street(tab, "Loofah Crossing")
+  expect bests(tab) == ["", "", ""]
+}
+
+test "a stamp whose walk now fails has no best time, until that gait arrives" {
+  tab = open_page()
+  tab.store(:local, "album", old_album)
+  tab.reload()
+  expect bests(tab) == ["best 7.480 s", "", ""]
+  play(tab, 225, 120, 8)
+  expect bests(tab)[1] == "best 8.400 s" and tab.count(css(".prize")) == 0
+  play(tab, 225, 120, 13)
+  expect news(tab) == ["New best limp, by 0.162 s!"] and bests(tab)[1] == "best 8.238 s"
+}
+
+test "a gallop that slides into the sea is no best time" {
+  expect bests(play_through("last_drop", 110, 140, 19)) == ["", "", ""]
+}
+
+test "on a phone, the first best time doesn't move the dials" {
+  tab = open_page()
+  tab.resize(360, 900)
+  before = tab.bounding_box("Shove")
+  play(tab, 180, 120, 29)
+  expect bests(tab) == ["", "", "best 5.990 s"] and tab.bounding_box("Shove") == before
 }

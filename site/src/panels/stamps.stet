@@ -2,7 +2,9 @@
 import icons { Icon }
 import widgets/tabs
 import ../game
+import ../logbooks
 import ../rules/album
+import ../rules/entry { in_seconds }
 import ../rules/gait { Gait }
 import ../rules/streets { Place }
 
@@ -59,6 +61,9 @@ pub view Goal() {
             </button>
           } else {
             <span class="stamp" tabindex="0" data-tip={hint(gait)}>{gait.title}</span>
+          }
+          if logbooks.book?.best_time(gait) is some(time) {
+            <small class="best">"best {in_seconds(time)}"</small>
           }
         </li>
       }
