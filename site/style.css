@@ -60,7 +60,7 @@ main {
 
 /* Otherwise it's below the deck, and the picture still takes the rest of the first screen. */
 @media (700px <= width < 1280px) {
-  .stage { min-height: clamp(305px, 100dvh - 400px, 760px) }
+  .stage { min-height: clamp(305px, 100dvh - 430px, 760px) }
 }
 
 @media (width < 1180px) {

@@ -86,3 +86,31 @@ test "on a phone, the first best time doesn't move the dials" {
   play(tab, 180, 120, 29)
   expect bests(tab) == ["", "", "best 5.990 s"] and tab.bounding_box("Shove") == before
 }
+
+// Whether any of the shower's brass is painted on this row of the picture.
+fn has_brass(tab: BrowserTab, y: F64) -> Bool {
+  List
+    .filled_by(45, at => tab.color_at(css("canvas"), 110.0 + 2.0 * F64(at), y))
+    .any(color => color.r > 200 and 160 < color.g < 200 and color.b < 110)
+}
+
+// These are the longest cards: a new stamp with a new best, and a stagger. scene/camera.tests has
+// the tub's top more than 192 px down the picture, on every street.
+test "on a phone, an arrival's card ends above the floating tub" {
+  set_time_limit(120s)
+  tab = open_with_tries([(180, 120, 12)])
+  play(tab, 225, 120, 8)
+  for (angle, stiffness, shove) in [(180, 120, 18), (190, 165, 6)] {
+    play(tab, angle, stiffness, shove)
+    wait(1s)
+    expect ending(tab).size == (if shove == 18 { 5 } else { 4 })
+    for width in [699, 430, 390, 360] {
+      tab.resize(width, 900)
+      (card, picture) = (tab.bounding_box(css(".ending")), tab.bounding_box(css("canvas")))
+      expect card.y + card.height - picture.y < 192.0
+    }
+
+    wait(200ms)
+    expect has_brass(tab, 240.0)
+  }
+}

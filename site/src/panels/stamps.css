@@ -24,7 +24,6 @@
 
   /* There's always room for a best time, so that the first one doesn't shift the dials. */
   .goal ul { height: 2.6rem }
-  .goal li { justify-content: center }
   .goal strong { display: none }
   .stamp { padding-inline: 8px }
 }

@@ -1,6 +1,7 @@
 // Which part of the street is in the picture.
 import ../rules/street { Street }
 import ../rules/vector { Vector }
+import ./ink { ease }
 
 // The picture shows at least this many meters each way.
 const least_width = 4.8
@@ -10,6 +11,11 @@ const least_height = 4.1
 const across = 0.36
 const down = 0.69
 
+// A picture of fewer pixels than this across is a phone's, and shows this many meters of water
+// under a floating tub.
+const phone_width = 680.0
+const phone_sea_depth = 0.4
+
 // The width and height are the picture's, in pixels.
 pub data Camera { focus: Vector, width: F64, height: F64 }
 
@@ -18,7 +24,20 @@ pub fn Camera.new(street: Street, x: F64, width: F64, height: F64) -> Camera {
   along = x.clamp(0.0, street.length + 2.6)
 
   // It stops at the harbor, unless the tub is about to float out of the picture.
-  Camera { focus: Vector { x: max(along, x - 1.7), y: -street.slope * along }, width, height }
+  lead = if width < phone_width { 1.4 } else { 1.7 }
+  var camera = Camera {
+    focus: Vector { x: max(along, x - lead), y: -street.slope * along },
+    width,
+    height,
+  }
+
+  // On a phone the card covers the top of the picture, so the tub is brought down to the bottom.
+  if width < phone_width {
+    rise = street.sea_level() - phone_sea_depth - camera.bottom_right().y
+    camera.focus.y += rise * ease((x - street.length) / (street.shore() - street.length))
+  }
+
+  camera
 }
 
 pub fn Camera.scale(self) -> F64 { min(@width / least_width, @height / least_height) }
