@@ -36,3 +36,14 @@ test "the help says what happens when both boots land together" {
     "when both land together, neither is a step, and nor is the next landing.",
   )
 }
+
+test "the help explains the logbook, and still opens at its top on a phone" {
+  tab = open_page()
+  tab.resize(360, 740)
+  tab.click("How it walks")
+  for words in ["The logbook", "Choose a mark or a row", "best time", "200 entries"] {
+    expect tab.has_text(css(".help"), words)
+  }
+
+  expect tab.bounding_box(css(".help h2")).y > 0.0
+}
