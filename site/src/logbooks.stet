@@ -25,7 +25,8 @@ pub live book: Logbook? = if @opened.has(game.place) { book_of(game.place) } els
 var beaten: (Place, Setup, Time)? = none
 
 // How much the walk that's being shown took off a best time, if it did.
-pub live gain: Time? = if @beaten is some((place, setup, by)) and (place, setup) == (game.place, game.setup) {
+pub live gain: Time? = if @beaten is some((place, setup, by))
+    and (place, setup) == (game.place, game.setup) {
   by
 } else {
   none

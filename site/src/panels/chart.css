@@ -20,8 +20,16 @@
 .mark::after { content: ""; position: absolute; inset: -100%; z-index: -1 }
 .mark:focus-visible { z-index: 1; outline-offset: 0 }
 
-.mark::before, .key li::before { background: var(--gait, var(--muted-foreground)) }
-.mark:not(.arrival)::before, .key .failure::before { border-radius: 0; clip-path: polygon(0 20%, 20% 0, 50% 30%, 80% 0, 100% 20%, 70% 50%, 100% 80%, 80% 100%, 50% 70%, 20% 100%, 0 80%, 30% 50%) }
+.mark::before, .key li::before { --ink: var(--gait, var(--muted-foreground)); background: var(--ink) }
+
+/* A cross is two stripes, since 200 clip paths would slow every frame of a walk. */
+.mark:not(.arrival)::before, .key .failure::before {
+  --stripe: transparent 38%, var(--ink) 42% 58%, transparent 62%;
+  border-radius: 30%;
+  background: linear-gradient(45deg, var(--stripe)), linear-gradient(-45deg, var(--stripe));
+  box-shadow: none;
+}
+
 .mark.arrival::before, .key .arrival::before { border-radius: 50% }
 
 .here { z-index: 1; width: 5.6%; aspect-ratio: 1; translate: -50% 50% }

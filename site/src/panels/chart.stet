@@ -48,19 +48,12 @@ pub view Chart(listed: List<Entry>) {
         style.bottom="{along(:stiffness, game.setup.stiffness)}%"
       ></i>
       for at, mark in @marks key spot(mark) {
-        <button
-          id="mark-{mark.setup.angle}-{mark.setup.stiffness}"
-          class="plain mark gait-{mark.gait?.name else "none"}"
-          class.arrival={mark.time() is not none}
-          aria-label={mark.in_full()}
-          data-tip={mark.in_full()}
-          tabindex={if at == @stop { 0 } else { -1 }}
-          style.left="{along(:angle, mark.setup.angle)}%"
-          style.bottom="{along(:stiffness, mark.setup.stiffness)}%"
+        <Mark
+          mark={mark}
+          is_stop={at == @stop}
           on.focus={@focused = spot(mark)}
           on.keydown={step(event)}
-          on.click={game.turn_to(mark.setup)}
-        ></button>
+        />
       }
     </div>
     <span class="beneath">"Leg angle"</span>
@@ -74,4 +67,19 @@ pub view Chart(listed: List<Entry>) {
       <li class="ring">"the dials now"</li>
     </ul>
   </div>
+}
+
+view Mark(mark: Entry, is_stop: Bool, ...button) {
+  <button
+    id="mark-{mark.setup.angle}-{mark.setup.stiffness}"
+    class="plain mark gait-{mark.gait?.name else "none"}"
+    class.arrival={mark.time() is not none}
+    aria-label={mark.in_full()}
+    data-tip={mark.in_full()}
+    tabindex={if is_stop { 0 } else { -1 }}
+    style.left="{along(:angle, mark.setup.angle)}%"
+    style.bottom="{along(:stiffness, mark.setup.stiffness)}%"
+    on.click={game.turn_to(mark.setup)}
+    ...
+  ></button>
 }

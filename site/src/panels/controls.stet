@@ -13,11 +13,13 @@ table ends(dial: Dial) -> (Str, Str) {
 pub view Controls() {
   <form class="panel controls" aria-label="Set up the tub" on.submit={game.let_go()}>
     for dial in Dial.all { <Slider dial={dial}/> }
-    <div class="tried"><p aria-live="polite">
-      if game.walk is none and logbooks.book is some(book) {
-        {book.find(game.setup)?.summary() else "Not tried yet."}
-      }
-    </p></div>
+    <div class="tried">
+      <p aria-live="polite">
+        if game.walk is none and logbooks.book is some(book) {
+          {book.find(game.setup)?.summary() else "Not tried yet."}
+        }
+      </p>
+    </div>
     <footer>
       <button class="primary go">
         if game.walk is none { "Let go" } else { "Go again" }

@@ -1,4 +1,4 @@
-.entries { --background: var(--panel); width: auto; max-width: 100%; max-height: 320px; margin: 0; padding: 0; font-size: 11px; font-variant-numeric: tabular-nums; scrollbar-width: thin }
+.entries { width: auto; max-width: 100%; max-height: 320px; margin: 0; padding: 0; font-size: 11px; font-variant-numeric: tabular-nums; scrollbar-width: thin }
 .entries :global(th), .entries :global(td) { height: 28px; padding: 0 2px; font-size: inherit; line-height: 27px }
 
 /* All six columns fit a phone, each with room for its longest text. */
