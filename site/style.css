@@ -85,5 +85,5 @@ main {
 @media (width < 700px) and (height >= 560px) {
   .controls { position: sticky; top: 0; z-index: 1 }
   .panel:not(.controls) { isolation: isolate }
-  .panel:not(.controls) :is(button, input, [tabindex]) { scroll-margin-top: 260px }
+  html:has(.panel:not(.controls) :focus) { scroll-padding-top: 260px }
 }

@@ -157,3 +157,11 @@ test "a full logbook opens without holding up the page, and says nothing until i
   expect becomes_true(1s, () => tried(tab) != "")
   expect tried(tab) == "Reached the sea in 7.480 s." and entry_count(tab) == 200
 }
+
+test "if the browser's storage is full, the logbook still lasts until the page is closed" {
+  tab = open_page()
+  tab.set_storage_full(true)
+  play(tab, 100, 60, 4)
+  play(tab, 180, 120, 19)
+  expect rows(tab) == [drain, nose]
+}

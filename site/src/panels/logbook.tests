@@ -1,7 +1,7 @@
 import test_tabs { css, wait }
 import ../helpers {
-  choose_street, dials, narrow_to, open_page, open_with_tries, play, play_through, rows, score,
-  seven_tries, tried,
+  choose_street, dials, narrow_to, nose_dives, open_page, open_with_tries, play, play_through, rows,
+  score, seven_tries, tried,
 }
 
 with test_tabs
@@ -99,4 +99,23 @@ test "the whole of each row can be read while the dials are in sight, on a phone
     expect tab.bounding_boxes(css(".entries button"))[0].width
       < tab.bounding_boxes(css(".entries td"))[0].width
   }
+}
+
+// Only the rows in view are drawn.
+test "the keyboard reaches rows far down the list, and on a phone brings a mark out from under the dials" {
+  set_time_limit(120s)
+  tab = open_with_tries(nose_dives(45))
+  tab.resize(360, 560)
+  tab.focus(css(".mark[tabindex='0']"))
+  var reached = Set<Text>()
+  for _ in 0..50 {
+    tab.press("tab")
+    wait(100ms)
+    for row in tab.texts(css(".entries button:focus")) { reached.add(row) }
+    if reached.size == 45 { break }
+  }
+
+  expect reached.size == 45
+  tab.focus(css(".mark[tabindex='0']"))
+  expect not tab.bounding_box(css(":focus")).overlaps(tab.bounding_box(css(".controls")))
 }
