@@ -8,6 +8,7 @@ the picture, and press **Let go**. Middling strides stroll, long ones limp, and 
 springs gallop. A boot that lands in a drain or on a curb ends the walk, and the footprints show
 where, beside those of the try before. There's a stamp for reaching the sea in each of the three
 gaits on each of six streets. A walk can be paused, slowed, rewound, or sent to a friend as a link.
+Each street has a logbook of your tries, with a best time for each gait.
 
 It's written in Stet, whose pages are experimental. It has been tried only in Chromium.
 
@@ -92,6 +93,12 @@ Each street has a logbook, with a list, a chart and a line by the dials that say
 - A saved entry that can't be read costs only itself. If two tabs enter walks at the same moment, both are
   kept, and either may count as the older.
 - A stamp's walk that's missing from the logbook is entered when the page opens, in the order won.
+- Working out a full logbook takes about half a second on a laptop. The page can be used meanwhile, and the
+  list, the best times and the line by the dials wait until it's whole.
+- The marks are one stop for the Tab key, and the left and right arrows move among them.
+- In a window 1280 px wide or more, the logbook is beside the picture. Otherwise it's at the bottom, and on a
+  phone the dials stay in sight above it.
+- On a phone, the picture tilts up as the tub goes down the slipway, so that it floats below the card.
 
 ## The rules, and how they're kept
 
@@ -162,6 +169,23 @@ stamp, and that a walk which fails never gets such a headline (`rules/verdict.st
 It's also proved that a card speaks of sliding just when a failed walk ends afloat. That afloat means in
 the water is only tested.
 
+**The logbook is true.** It's proved that an entry has the ending, the time, and the score's steps, gait and
+distance of the walk that its dials make on the street that it's given (`rules/entry.stet`). How the distance
+is rounded, and the words, are only tested. So is that nothing is entered before play reaches the ending, and
+all of saving: two tabs, damage, the entries' ages and the stamps' walks.
+
+**A best time is the quickest arrival ever entered.** It's proved that it's the time of an entry that arrived
+in that gait, and that none is quicker. Entering a walk never makes it slower, or leaves it slower than a new
+arrival in its gait. It's proved that a logbook has at most 200 entries and one for each setting, that a repeat
+changes nothing, and that the one pushed out is the oldest that's neither a best time nor among the stamps' walks
+that it's given. A gain is worked out just for a new entry that beats a best time (`rules/logbook.stet`). Finding
+the stamps' walks, and that there's always an entry to push out, are only tested. A best time is lost if its
+own saved entry is damaged.
+
+**The list and the chart.** It's proved that the list has just the entries of the chosen gait, best first with
+ties to the older, and that each angle and stiffness in it has one mark, for its first listed entry
+(`rules/listing.stet`).
+
 The proofs stop at `rules/`. That the page shows their answers is only tested, and so is that the walk
 being played has the dials that are shown (a `tested claim` in `game.stet`).
 
@@ -175,11 +199,14 @@ All of the page is in `site/src`.
 
 | | |
 |-|-|
-| `rules/` | The physics, the streets, steps, gaits and stamps, with no vars or views |
+| `rules/` | The physics, the streets, steps, gaits, stamps and the logbook, with no vars or views |
 | `game.stet` | What the player has chosen, and the playback |
+| `logbooks.stet` | The saved tries, and the logbooks that are worked out from them |
 | `scene/` | The canvas |
 | `panels/` | The dials, the charts and the cards around it |
 | `sound.stet`, `link.stet`, `commands.stet` | The noises, the address and the keys |
 
-It uses Stet's look, icons, tabs, dialog, toasts, tooltips and shortcuts. It leaves out extra/zoomable,
-since the camera follows the tub and a drag in the picture turns a dial.
+It uses Stet's look, icons, tabs, dialog, toasts, tooltips, shortcuts, list_keys and extra/data_table. It
+leaves out extra/zoomable, since the camera follows the tub and a drag in the picture turns a dial, and the
+logbook's chart has room for every mark without it. It leaves out the table's own sorting and filters, since the
+order is fixed and the chart is narrowed with the list.
