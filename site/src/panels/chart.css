@@ -1,4 +1,4 @@
-.chart { display: grid; flex: none; align-self: center; width: min(100%, 380px); grid-template-columns: 14px minmax(0, 1fr); color: var(--muted-foreground); font-size: 0.7rem; line-height: 14px }
+.scatter { display: grid; flex: none; align-self: center; width: min(100%, 380px); grid-template-columns: 14px minmax(0, 1fr); color: var(--muted-foreground); font-size: 0.7rem; line-height: 14px }
 .up { writing-mode: vertical-rl; rotate: 180deg; text-align: center }
 .beneath { grid-column: 2; margin-top: 14px; text-align: center }
 

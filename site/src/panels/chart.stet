@@ -27,7 +27,7 @@ pub view Chart(listed: List<Entry>) {
     Window.focus("mark-{@marks[to].setup.angle}-{@marks[to].setup.stiffness}")
   }
 
-  <div class="chart">
+  <div class="scatter">
     <span class="up">"Spring stiffness, kN/m"</span>
     <div class="plot" role="toolbar" aria-label="Chart of the entries">
       for tenths in [100, 150, 200, 250] {
