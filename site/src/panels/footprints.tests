@@ -13,6 +13,9 @@ fn places(tab: BrowserTab, selector: Str, length: F64) -> List<Text> {
 
 test "the map shows each boot's prints where they landed, and names the gait" {
   tab = open_page()
+
+  // A stretch of one step has room for its name only on a wide map.
+  tab.resize(1640, 800)
   expect tab.count(css(".print")) == 0 and places(tab, ".patch.drain", 12.0) == ["6.7"]
   tab.click("Let go")
   wait(2600ms)
