@@ -21,6 +21,11 @@ After a change to the physics or the streets, also try every walk, which `stet t
 
     stet run --release slow/every_walk.stet
 
+## An open question
+
+Should forgetting a street's entries also wipe its best times? Today it doesn't, since a best time is the quickest
+arrival ever entered, and must never get slower. So the entry goes, and its time stays beside the stamp.
+
 ## How it walks
 
 The tub is a single mass of 80 kg on two weightless, damped springs. When one boot lands, the other
@@ -84,21 +89,37 @@ Each street has a logbook, with a list, a chart and a line by the dials that say
   too short to have a gait is only under "All".
 - The chart has a mark for each leg angle and stiffness in the list, which stands for its first listed entry.
 - Choosing a mark or a row is the same as turning the dials to it. So if they're there already, a walk goes on.
-- A best time is the first listed arrival in a stroll, a limp or a gallop. A new entry that beats one says so
-  on its card, until the walk is started again. A gait's first arrival doesn't, and nor does a tie.
-- A street keeps 200 entries. One more pushes out the oldest that's neither a best time nor a stamp's walk,
-  and that setting is then untried. A best time that the new entry has just beaten can be the one to go.
+- A best time is the quickest arrival in a stroll, a limp or a gallop, even if its entry has been forgotten. A new
+  entry that beats one says so on its card, until the walk is started again. A gait's first arrival doesn't, and
+  nor does a tie.
+- A street keeps 200 entries. One more pushes out the oldest that's neither a stamp's walk nor the first listed
+  arrival in one of those gaits, and that setting is then untried. A best time that the new entry has just beaten
+  can be the one to go.
 - Only an entry's street, dials and age are saved, each entry by itself. The rest is worked out by walking it
   again, unseen, when its street is first shown. So it stays true if the physics or a street changes.
 - A saved entry that can't be read costs only itself. If two tabs enter walks at the same moment, both are
   kept, and either may count as the older.
-- A stamp's walk that's missing from the logbook is entered when the page opens, in the order won.
+- A stamp's walk that's missing from the logbook is entered when the page opens, in the order won, unless it was
+  forgotten. None is entered if the browser refuses to read the logbook, since it may have been.
 - Working out a full logbook takes about half a second on a laptop. The page can be used meanwhile, and the
   list, the best times and the line by the dials wait until it's whole.
 - The marks are one stop for the Tab key, and the left and right arrows move among them.
 - In a window 1280 px wide or more, the logbook is beside the picture and the deck, which make room for it.
   Otherwise it's at the bottom, and on a phone the dials stay in sight above it.
 - On a phone, the picture tilts up as the tub goes down the slipway, so that it floats below the card.
+
+### Forgetting
+
+- **Forget these** forgets all that the list has, in sight or not. It's disabled while the list is empty or opening.
+- It asks first, with the number of entries and the street. Cancel and Escape change nothing, and a walk goes on
+  behind the question.
+- Only the entries that it asked about go. One that's entered while the question is up stays, even if another tab
+  has forgotten that setting and played it again. Walking a listed setting again enters nothing, so that one goes.
+- A forgotten setting is untried, in every tab, until a walk of it next reaches its ending. It's then the newest
+  entry. A walk that's still under way counts, and so does watching a stamp again. Rewinding or replaying one that
+  has already ended doesn't.
+- Stamps and best times stay, and the question says so. For that, the dials of a street's forgotten stamps' walks,
+  and of its quickest forgotten stroll, limp and gallop, are still saved. They aren't among its 200 entries.
 
 ## The rules, and how they're kept
 
@@ -181,6 +202,12 @@ changes nothing, and that the one pushed out is the oldest that's neither a best
 that it's given. A gain is worked out just for a new entry that beats a best time (`rules/logbook.stet`). Finding
 the stamps' walks, and that there's always an entry to push out, are only tested. A best time is lost if its
 own saved entry is damaged.
+
+**Nothing is forgotten that the player didn't agree to forget, and what's forgotten stays gone until it's played
+again.**
+
+**Nothing gives away how a walk ends before it has been played.** That goes for the picture, the sounds, the score,
+the charts, the rewind slider and the logbook, with its button and its question.
 
 **The list and the chart.** It's proved that the list has just the entries of the chosen gait, best first with
 ties to the older, and that each angle and stiffness in it has one mark, for its first listed entry
