@@ -6,14 +6,19 @@ import ./setup { Setup }
 
 const most_entries = 200
 
-// The oldest entry is first.
-pub type Logbook { pub readonly entries: List<Entry> = [] }
+pub type Logbook {
+  // The oldest is first.
+  pub readonly entries: List<Entry> = [],
+
+  // These are never listed. They keep a best time, or stop a stamp from entering its walk again.
+  pub readonly forgotten: List<Entry> = [],
+}
   claim @entries.size <= 200
   claim every later in 0..@entries.size {
     every earlier in 0..later { @entries[earlier].setup != @entries[later].setup }
   }
 
-pub fn Logbook.new() -> Logbook { Logbook {} }
+pub fn Logbook.new(take forgotten: List<Entry> = []) -> Logbook { Logbook { forgotten } }
 
 pub fn Logbook.find(self, setup: Setup) -> Entry? {
   claim (result is none) == (every entry in @entries { entry.setup != setup })
@@ -24,16 +29,24 @@ pub fn Logbook.find(self, setup: Setup) -> Entry? {
 
 pub fn Logbook.best_time(self, gait: Gait) -> Time? {
   claim if result is some(time) {
-    any entry in @entries { contends(entry, gait) and entry.outcome == :sea(time) }
+    any entry in @entries + @forgotten { contends(entry, gait) and entry.outcome == :sea(time) }
   }
 
-  claim every entry in @entries {
+  claim every entry in @entries + @forgotten {
     if contends(entry, gait) and entry.outcome is :sea(time) {
       result is some(best) and best <= time
     }
   }
 
-  @entries[try record_holder(@entries, gait)].time()
+  match (quickest(@entries, gait), quickest(@forgotten, gait)) {
+    (some(listed), some(unlisted)) => min(listed, unlisted)
+    (listed, none) => listed
+    (none, unlisted) => unlisted
+  }
+}
+
+fn quickest(entries: [Entry], gait: Gait) -> Time? {
+  entries[try record_holder(entries, gait)].time()
 }
 
 // Only an arrival can be a best time, and a stagger has none.
@@ -123,6 +136,7 @@ pub fn Logbook.enter(edit self, entry: Entry, stamped: [Setup]) {
   }
 
   claim every other in @entries { all.has(other) }
+  claim identical(@forgotten, old @forgotten)
 
   if @find(entry.setup) is not none { return }
   @entries.push(entry)
@@ -146,4 +160,22 @@ fn first_spare(entries: [Entry], stamped: [Setup]) -> Size {
   }
 
   panic("a street has only three stamps and three best times")
+}
+
+pub fn Logbook.forget(edit self, agreed: [Setup], stamped: [Setup]) {
+  claim @entries == (old @entries).filter(entry => not agreed.has(entry.setup))
+
+  // It costs no best time, and a stamp's walk is never left looking as if it were only missing.
+  claim every gait: Gait { @best_time(gait) == (old self).best_time(gait) }
+  claim every entry in old @entries + old @forgotten {
+    if stamped.has(entry.setup) { @entries.has(entry) or @forgotten.has(entry) }
+  }
+
+  gone = @forgotten + @entries.filter(entry => agreed.has(entry.setup))
+  @entries.retain(entry => not agreed.has(entry.setup))
+  @forgotten = gone.filter(entry => stamped.has(entry.setup) or is_quickest(gone, entry))
+}
+
+fn is_quickest(entries: [Entry], entry: Entry) -> Bool {
+  entry.gait is some(gait) and record_holder(entries, gait) is some(at) and entries[at] == entry
 }

@@ -40,6 +40,20 @@ test "a full logbook loses its oldest entry that's neither a best time nor a sta
   expect book.entries.size == 200 and book.best_time(:stroll) == some(7266)
 }
 
+test "a forgotten best time still has to be beaten" {
+  var book = Logbook()
+  for shove in [12, 15, 18, 19] { _ = play(edit book, 180, 120, shove) }
+  book.forget(book.entries.map(entry => entry.setup), [dials(180, 120, 12)])
+  expect book.entries.is_empty() and book.best_time(:stroll) == some(7266)
+  expect book.forgotten.map(entry => entry.setup) == [dials(180, 120, 12), dials(180, 120, 18)]
+  for shove in [12, 18] { expect play(edit book, 180, 120, shove) is none }
+
+  book = Logbook()
+  _ = play(edit book, 180, 120, 12)
+  book.forget([dials(180, 120, 12)], [])
+  expect play(edit book, 180, 120, 18) == some(214)
+}
+
 // A made-up entry for one of 310 settings. There are few times and distances, so many tie.
 fn made_up(seed: u64, number: Int) -> Entry {
   var rng = random.new(seed +% u64(number))
@@ -79,5 +93,29 @@ test "a logbook agrees with a plain list, and its best times are the quickest ev
   expect book.entries == model and model.size == 200
   for gait in prized {
     expect book.best_time(gait) == arrivals(ever, gait).first()?.time()
+  }
+}
+
+test "forgetting takes just the agreed entries, and best times stay the quickest ever entered" (
+  seed: u64,
+) {
+  var rng = random.new(seed), book = Logbook(), model = List<Entry>(), ever = List<Entry>()
+  stamped = [0, 1, 2].map(_ => made_up(seed, rng.below(60)).setup)
+  for _ in 0..150 {
+    entry = made_up(seed, rng.below(60))
+    book.enter(entry, stamped)
+    ever.push(entry)
+    if not model.has(entry) { model.push(entry) }
+    if rng.below(10) == 0 {
+      only = Gait.all.get(rng.below(5))
+      agreed = model.filter(it => only is none or it.gait == only)
+      book.forget(agreed.map(it => it.setup), stamped)
+      model.retain(it => not agreed.has(it))
+    }
+
+    expect book.entries == model and Set.of(book.forgotten).size <= 6
+    for gait in [Gait.stroll, :limp, :gallop] {
+      expect book.best_time(gait) == arrivals(ever, gait).first()?.time()
+    }
   }
 }
