@@ -6,13 +6,13 @@ import ./rules/entry { Entry }
 import ./rules/logbook { Logbook }
 import ./rules/setup { Setup }
 import ./rules/streets { Place }
-import ./rules/tries { Try, key_for }
+import ./rules/tries { Try, forgotten_key_for, key_for }
 
 // A walk takes about 2 ms to work out, so this many don't cost a frame.
 const walks_at_once = 3
 
 live saved = storage.records<Try>("logbook")
-live tries_here = tries.on(game.place, @saved.all)
+live tries_here = all_tries(game.place)
 
 // The entries that have been worked out so far, and the streets that have been caught up with.
 var known = Map<(Place, Setup), Entry>()
@@ -34,15 +34,21 @@ pub live gain: Time? = if @beaten is some((place, setup, by))
 
 pub fn forget_gain() { @beaten = none }
 
+fn all_tries(place: Place) -> List<Try> {
+  tries.on(place, @saved.all) + tries.forgotten_on(place, @saved.all)
+}
+
 fn book_of(place: Place) -> Logbook {
   stamped = game.album.setups_on(place)
-  var built = Logbook()
-  for tried in tries.on(place, @saved.all) {
-    // One that another tab has just saved comes in once it has been worked out.
-    if @known.get((place, tried.setup)) is some(entry) { built.enter(entry, stamped) }
-  }
+  var built = Logbook(forgotten: entries_for(tries.forgotten_on(place, @saved.all)))
+  for entry in entries_for(tries.on(place, @saved.all)) { built.enter(entry, stamped) }
 
   built
+}
+
+// One that another tab has just saved comes in once it has been worked out.
+fn entries_for(found: [Try]) -> List<Entry> {
+  found.filter_map(tried => @known.get((tried.place, tried.setup)))
 }
 
 task keep_up {
@@ -54,7 +60,7 @@ task keep_up {
 fn catch_up(place: Place) {
   await until not @saved.is_loading
   loop {
-    unknown = tries.on(place, @saved.all).filter(tried => not @known.has((place, tried.setup)))
+    unknown = all_tries(place).filter(tried => not @known.has((place, tried.setup)))
     if unknown.is_empty() { break }
     for at, tried in unknown {
       if at > 0 and at % walks_at_once == 0 { await sleep(1ms) }
@@ -73,10 +79,15 @@ fn work_out(place: Place, setup: Setup) -> Entry {
 }
 
 task enter_stamps {
-  for stamp in game.album.stamps { enter(stamp.place, stamp.setup) }
+  for stamp in game.album.stamps { enter(stamp.place, stamp.setup, was_just_played: false) }
 }
 
-pub action enter(place: Place, setup: Setup) {
+fn may_be_forgotten(place: Place, setup: Setup) -> Bool {
+  key = forgotten_key_for(place, setup)
+  @saved.all.has(key) or @saved.unreadable.has(key) or @saved.is_unavailable
+}
+
+pub action enter(place: Place, setup: Setup, was_just_played: Bool = true) {
   queue if running
 
   await until not @saved.is_loading
@@ -84,8 +95,12 @@ pub action enter(place: Place, setup: Setup) {
   // This spares the page from working out every street that has a stamp, each time that it opens.
   is_saved = tries.on(place, @saved.all).any(tried => tried.setup == setup)
   if is_saved and game.album.setups_on(place).has(setup) { return }
+  if not was_just_played and may_be_forgotten(place, setup) { return }
 
   await catch_up(place)
+
+  // Another tab may have forgotten it meanwhile.
+  if not was_just_played and may_be_forgotten(place, setup) { return }
   var changed = book_of(place)
   if changed.find(setup) is not none { return }
   entry = work_out(place, setup)

@@ -165,3 +165,20 @@ test "if the browser's storage is full, the logbook still lasts until the page i
   play(tab, 180, 120, 19)
   expect rows(tab) == [drain, nose]
 }
+
+test "a forgotten stamp's walk isn't entered as the page opens, even if its record is damaged" {
+  tab = open_page()
+  tab.store(:local, "album", old_album)
+  key = "logbook/forgotten-lather-180-120-12"
+  whole = `{"place":"lather","setup":{"angle":180,"stiffness":120,"shove":12},"order":1}`
+  for record in [whole[..20], whole.replace("180", "185"), whole] {
+    tab.store_file(key, record.bytes)
+    tab.reload()
+    expect rows(tab) == ["22.5 / 12.0 / 1.4 drain 7 Limp 6.2 m"] and tried(tab) == "Not tried yet."
+    expect tab.texts(css(".best")) == if record == whole { ["best 7.480 s"] } else { [] }
+  }
+
+  play(tab, 180, 120, 12)
+  tab.reload()
+  expect rows(tab)[0] == stroll
+}

@@ -12,12 +12,21 @@ pub fn key_for(place: Place, setup: Setup) -> Text {
   "{place.name}-{setup.angle}-{setup.stiffness}-{setup.shove}"
 }
 
+// The few forgotten tries that still matter are moved to keys like this.
+pub fn forgotten_key_for(place: Place, setup: Setup) -> Text { "forgotten-{key_for(place, setup)}" }
+
+pub fn on(place: Place, saved: Map<Text, Try>) -> List<Try> { under(key_for, place, saved) }
+
+pub fn forgotten_on(place: Place, saved: Map<Text, Try>) -> List<Try> {
+  under(forgotten_key_for, place, saved)
+}
+
 // A street's tries, oldest first. Tabs that save at the same moment can give two the same order.
-pub fn on(place: Place, saved: Map<Text, Try>) -> List<Try> {
+fn under(key_of: fn(Place, Setup) -> Text, place: Place, saved: Map<Text, Try>) -> List<Try> {
   var found = List<Try>()
   for key, tried in saved {
     // One that disagrees with its key is damaged, and could give away a walk that nobody played.
-    if tried.place == place and key == key_for(place, tried.setup) { found.push(tried) }
+    if tried.place == place and key == key_of(place, tried.setup) { found.push(tried) }
   }
 
   found.sorted_by(tried => (tried.order, key_for(place, tried.setup)))

@@ -17,7 +17,16 @@ test "a try whose street or dials have been damaged is left out" {
   var damaged = Map<Text, Try>()
   damaged["lather-180-120-12"] = tried(:lather, 13, 1)
   damaged["lather-180-120-14"] = tried(:steam, 14, 2)
-  expect Place.all.all(place => on(place, damaged).is_empty())
+  damaged["forgotten-lather-180-120-15"] = tried(:lather, 16, 3)
+  expect Place.all.all(place => (on(place, damaged) + forgotten_on(place, damaged)).is_empty())
+}
+
+test "forgotten tries are read apart from the others" {
+  var both = saved([tried(:lather, 12, 2)])
+  both["forgotten-lather-180-120-18"] = tried(:lather, 18, 1)
+  expect on(:lather, both) == [tried(:lather, 12, 2)]
+  expect forgotten_on(:lather, both) == [tried(:lather, 18, 1)]
+  expect forgotten_on(:steam, both).is_empty()
 }
 
 test "a new try comes after the others, even if one's order is absurd" {
