@@ -1,5 +1,6 @@
 // The streets' logbooks, which are worked out from the tries that the browser has saved.
 import storage
+import widgets/dialog
 import ./game
 import ./rules/contacts { Time }
 import ./rules/entry { Entry }
@@ -111,5 +112,38 @@ pub action enter(place: Place, setup: Setup, was_just_played: Bool = true) {
   @saved.set(key_for(place, setup), Try { place, setup, order: tries.next_order(earlier) })
   for tried in earlier {
     if changed.find(tried.setup) is none { @saved.remove(key_for(place, tried.setup)) }
+  }
+}
+
+// `listed` are entries of the chosen street.
+pub fn ask_to_forget(listed: [Entry]) {
+  place = game.place
+  asked =
+    tries.on(place, @saved.all).filter(tried => listed.any(entry => entry.setup == tried.setup))
+  has_agreed = await dialog.confirm(
+    "Forget {asked.size.with_noun("entry", "entries")} on {place.title}?",
+    detail: "Your stamps and best times stay.",
+    accept: "Forget",
+    is_destructive: true,
+  )
+  if has_agreed { await forget(place, asked) }
+}
+
+fn forget(place: Place, asked: [Try]) {
+  await catch_up(place)
+  earlier = tries.on(place, @saved.all)
+  agreed = earlier.filter(tried => asked.has(tried)).map(tried => tried.setup)
+  var changed = book_of(place)
+  changed.forget(agreed, game.album.setups_on(place))
+
+  // Two tabs can leave a try saved that has been pushed out. That goes too, or it would come back.
+  for tried in all_tries(place) {
+    if changed.find(tried.setup) is none { @saved.remove(key_for(place, tried.setup)) }
+    key = forgotten_key_for(place, tried.setup)
+    if changed.forgotten.any(entry => entry.setup == tried.setup) {
+      @saved.set(key, tried)
+    } else if @saved.all.has(key) {
+      @saved.remove(key)
+    }
   }
 }

@@ -5,6 +5,7 @@ import ../rules/gait { Gait }
 import ../rules/listing
 import ./chart { Chart }
 import ./entries { Entries }
+import ./forget { Forget }
 
 pub view Logbook() {
   var only: Gait? = none
@@ -13,6 +14,7 @@ pub view Logbook() {
   <section class="panel logbook">
     <header>
       <h2>"Logbook"</h2>
+      <Forget listed={@listed else []}/>
       <div class="segmented" role="group" aria-label="Gaits to list">
         <button class="small" aria-pressed={@only is none} on.click={@only = none}>"All"</button>
         for gait in Gait.all {

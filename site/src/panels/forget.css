@@ -1,0 +1,1 @@
+.forget { margin-inline-start: auto; font-size: 0.75rem }
