@@ -109,7 +109,8 @@ pub action enter(place: Place, setup: Setup, was_just_played: Bool = true) {
   changed.enter(entry, game.album.setups_on(place))
 
   earlier = tries.on(place, @saved.all)
-  @saved.set(key_for(place, setup), Try { place, setup, order: tries.next_order(earlier) })
+  order = tries.next_order(earlier, Clock.now().ms())
+  @saved.set(key_for(place, setup), Try { place, setup, order })
   for tried in earlier {
     if changed.find(tried.setup) is none { @saved.remove(key_for(place, tried.setup)) }
   }
@@ -131,8 +132,9 @@ pub fn ask_to_forget(listed: [Entry]) {
 
 fn forget(place: Place, asked: [Try]) {
   await catch_up(place)
-  earlier = tries.on(place, @saved.all)
-  agreed = earlier.filter(tried => asked.has(tried)).map(tried => tried.setup)
+
+  // A try that has been entered afresh since the question has another order, so it stays.
+  agreed = tries.on(place, @saved.all).filter(tried => asked.has(tried)).map(tried => tried.setup)
   var changed = book_of(place)
   changed.forget(agreed, game.album.setups_on(place))
 

@@ -203,3 +203,35 @@ test "a walk goes on through forgetting and is entered at its ending, but not by
   wait(3s)
   expect tab.count(css(".ending")) == 1 and listed(tab).is_empty()
 }
+
+test "a setting that another tab forgets and plays again while the question is up stays" {
+  set_time_limit(120s)
+  (first, second) = (open_page(), open_page())
+  play(first, 100, 60, 4)
+  expect ask(first) == "Forget 1 entry on Lather Lane?"
+  forget(second)
+  play(second, 100, 60, 4)
+  first.click("Forget")
+  for tab in [first, second] { expect listed(tab) == ["10.0 / 6.0 / 0.4"] }
+}
+
+test "two tabs that are asking at once each forget their own, while a third enters a walk" {
+  set_time_limit(120s)
+  first = open_with_tries(seven_tries)
+  (second, third) = (open_page(), open_page())
+  wait(100ms)
+  narrow_to(second, "Stroll")
+  expect ask(first) == "Forget 7 entries on Lather Lane?"
+  expect ask(second) == "Forget 2 entries on Lather Lane?"
+  set_dials(third, 180, 120, 15)
+  third.click("Fast forward")
+  third.click("Let go")
+  wait(1s)
+  second.click("Forget")
+  wait(3s)
+  first.click("Forget")
+  for tab in [first, second, third] {
+    reload(tab)
+    expect listed(tab) == ["18.0 / 12.0 / 1.5"] and tab.has_text(css(".goal"), "best 5.990 s")
+  }
+}

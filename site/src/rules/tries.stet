@@ -32,8 +32,9 @@ fn under(key_of: fn(Place, Setup) -> Text, place: Place, saved: Map<Text, Try>) 
   found.sorted_by(tried => (tried.order, key_for(place, tried.setup)))
 }
 
+// It's at least the time, so a setting that's forgotten and played again is told from its old try.
 // Damage can leave an order that has no next, and that mustn't stop later walks from being saved.
-pub fn next_order(tries: [Try]) -> Int {
+pub fn next_order(tries: [Try], now_ms: Int) -> Int {
   latest = tries.map(tried => tried.order).max() else 0
-  latest.checked_add(1) else latest
+  max(latest.checked_add(1) else latest, now_ms)
 }

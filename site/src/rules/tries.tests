@@ -30,6 +30,10 @@ test "forgotten tries are read apart from the others" {
 }
 
 test "a new try comes after the others, even if one's order is absurd" {
-  expect next_order([]) == 1 and next_order([tried(:lather, 2, 7), tried(:lather, 3, 4)]) == 8
-  expect next_order([tried(:lather, 2, Int.max_value())]) == Int.max_value()
+  expect next_order([], 0) == 1 and next_order([tried(:lather, 2, 7), tried(:lather, 3, 4)], 5) == 8
+  expect next_order([tried(:lather, 2, Int.max_value())], 5) == Int.max_value()
+}
+
+test "a new try doesn't take the order of one that has been forgotten" {
+  expect next_order([], 900) == 900 and next_order([tried(:lather, 2, 7)], 900) == 900
 }
