@@ -116,8 +116,8 @@ pub action enter(place: Place, setup: Setup, was_just_played: Bool = true) {
   }
 }
 
-// `listed` are entries of the chosen street.
-pub fn ask_to_forget(listed: [Entry]) {
+// `listed` are entries of the chosen street. Returns true if the player agreed.
+pub fn ask_to_forget(listed: [Entry]) -> Bool {
   place = game.place
   asked =
     tries.on(place, @saved.all).filter(tried => listed.any(entry => entry.setup == tried.setup))
@@ -128,6 +128,7 @@ pub fn ask_to_forget(listed: [Entry]) {
     is_destructive: true,
   )
   if has_agreed { await forget(place, asked) }
+  has_agreed
 }
 
 fn forget(place: Place, asked: [Try]) {

@@ -235,3 +235,52 @@ test "two tabs that are asking at once each forget their own, while a third ente
     expect listed(tab) == ["18.0 / 12.0 / 1.5"] and tab.has_text(css(".goal"), "best 5.990 s")
   }
 }
+
+test "the button and its question work by keyboard, and the focus stays in the logbook" {
+  tab = open_with_tries(seven_tries)
+  tab.press_in("All", "shift+tab")
+  tab.press("enter")
+  expect tab.is_focused("Cancel")
+
+  // The page's shortcuts don't work behind the question.
+  tab.press("g")
+  tab.press("enter")
+  expect listed(tab).size == 7 and tab.is_focused("Forget these") and tab.is_visible("Let go")
+
+  tab.press("space")
+  tab.press("tab")
+  tab.press("enter")
+  expect listed(tab).is_empty() and tab.texts(css(":focus")) == ["Logbook"]
+  tab.press("tab")
+  expect tab.is_focused("All")
+}
+
+test "the button and its question fit a phone" {
+  tab = open_page("/?street=last_drop")
+  play(tab, 100, 60, 4)
+  tab.resize(360, 640)
+  expect ask(tab) == "Forget 1 entry on Last Drop Street?"
+  wait(1s)
+  for box in tab.bounding_boxes(css(".forget, dialog, dialog button")) {
+    expect box.x >= 0.0 and box.x + box.width <= 360.0
+    expect box.y >= 0.0 and box.y + box.height <= 640.0
+  }
+
+  expect not tab.overflows_horizontally(css("html, dialog, .logbook header"))
+}
+
+// On a phone, the question's Forget can come up just where the button was.
+test "a double click on the button doesn't agree to anything" {
+  tab = open_with_tries(seven_tries)
+  tab.resize(360, 740)
+  tab.click("Forget these")
+  wait(1s)
+  answer = tab.bounding_box("Forget")
+  tab.click("Cancel")
+  tab.scroll_by(css(".logbook h2"), 0.0, tab.bounding_box("Forget these").y - answer.y)
+  wait(1s)
+  expect tab.bounding_box("Forget these").overlaps(answer)
+  tab.double_click("Forget these")
+  wait(1s)
+  expect tab.texts(css("dialog h2")) == ["Forget 7 entries on Lather Lane?"]
+}

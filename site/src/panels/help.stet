@@ -40,6 +40,10 @@ pub view Help(on.close) {
     <p>
       "Your best time in each gait is beside its stamp. A street keeps 200 entries, and then drops the oldest that's neither a best time nor a stamp's walk."
     </p>
+    <p>
+      "“Forget these” takes out every entry in the list, after asking: all of this street's, or just those of the gait that you've narrowed it to. "
+      "Their settings are then untried, until you play them again. Your stamps and best times stay."
+    </p>
     <shortcuts.Sheet commands={commands.all}/>
     <footer><button class="primary" on.click={on.close()}>"Got it"</button></footer>
   </dialog.Dialog>

@@ -13,8 +13,10 @@ pub view Logbook() {
 
   <section class="panel logbook">
     <header>
-      <h2>"Logbook"</h2>
-      <Forget listed={@listed else []}/>
+      <h2 id="logbook-heading" tabindex="-1">"Logbook"</h2>
+
+      // The button is disabled once it has emptied the list, so it can't keep the focus.
+      <Forget listed={@listed else []} on.forget={Window.focus("logbook-heading")}/>
       <div class="segmented" role="group" aria-label="Gaits to list">
         <button class="small" aria-pressed={@only is none} on.click={@only = none}>"All"</button>
         for gait in Gait.all {

@@ -41,7 +41,13 @@ test "the help explains the logbook, and still opens at its top on a phone" {
   tab = open_page()
   tab.resize(360, 740)
   tab.click("How it walks")
-  for words in ["The logbook", "Choose a mark or a row", "best time", "200 entries"] {
+  for words in [
+    "The logbook",
+    "Choose a mark or a row",
+    "best time",
+    "200 entries",
+    "Forget these",
+  ] {
     expect tab.has_text(css(".help"), words)
   }
 
