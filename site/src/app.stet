@@ -4,6 +4,7 @@ import widgets/tabs
 import widgets/toasts
 import widgets/tooltips
 import ./commands
+import ./logbooks
 import ./panels/budget { Budget }
 import ./panels/controls { Controls }
 import ./panels/ending { Ending }
@@ -15,6 +16,9 @@ import ./panels/score { Score }
 import ./panels/stamps { Goal, StreetTabs }
 import ./panels/tools { Tools }
 import ./scene/stage { Stage }
+
+// Nothing is forgotten without a yes.
+claim before logbooks.forget(_, _) { dialog.confirm returned true }
 
 view Page() {
   <main on.keydown={commands.press(event)}>

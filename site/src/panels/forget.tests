@@ -284,3 +284,20 @@ test "a double click on the button doesn't agree to anything" {
   wait(1s)
   expect tab.texts(css("dialog h2")) == ["Forget 7 entries on Lather Lane?"]
 }
+
+// This walk limps into the drain, a little after three seconds.
+test "neither the button nor the rest of the page gives away a walk that hasn't ended" {
+  tab = open_page("/?angle=225&stiffness=120&shove=14")
+  narrow_to(tab, "Limp")
+  signs = css(".ending, .mark, .entries button, .best, .forget:enabled, .replay input:enabled")
+  always(
+    () => tab.count(signs) == 0,
+    () => {
+      tab.click("Let go")
+      wait(3s)
+    },
+  )
+
+  wait(3s)
+  expect tab.count(signs) == 5
+}
