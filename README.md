@@ -8,7 +8,8 @@ the picture, and press **Let go**. Middling strides stroll, long ones limp, and 
 springs gallop. A boot that lands in a drain or on a curb ends the walk, and the footprints show
 where, beside those of the try before. There's a stamp for reaching the sea in each of the three
 gaits on each of six streets. A walk can be paused, slowed, rewound, or sent to a friend as a link.
-Each street has a logbook of your tries, with a best time for each gait.
+Each street has a logbook of your tries, with a best time for each gait, and you can forget the entries
+that you're done with.
 
 It's written in Stet, whose pages are experimental. It has been tried only in Chromium.
 
@@ -120,6 +121,8 @@ Each street has a logbook, with a list, a chart and a line by the dials that say
   has already ended doesn't.
 - Stamps and best times stay, and the question says so. For that, the dials of a street's forgotten stamps' walks,
   and of its quickest forgotten stroll, limp and gallop, are still saved. They aren't among its 200 entries.
+- If the browser's storage is too full to save those, the page says so, and the entries are back after a reload.
+- The question opens with the focus on Cancel. After Forget, the focus is on the logbook's heading.
 
 ## The rules, and how they're kept
 
@@ -196,24 +199,31 @@ is rounded, and the words, are only tested. So is that nothing is entered before
 all of saving: two tabs, damage, the entries' ages and the stamps' walks.
 
 **A best time is the quickest arrival ever entered.** It's proved that it's the time of an entry that arrived
-in that gait, and that none is quicker. Entering a walk never makes it slower, or leaves it slower than a new
-arrival in its gait. It's proved that a logbook has at most 200 entries and one for each setting, that a repeat
-changes nothing, and that the one pushed out is the oldest that's neither a best time nor among the stamps' walks
-that it's given. A gain is worked out just for a new entry that beats a best time (`rules/logbook.stet`). Finding
-the stamps' walks, and that there's always an entry to push out, are only tested. A best time is lost if its
+in that gait, listed or forgotten, and that none is quicker. Forgetting never changes it. Entering a walk never
+makes it slower, or leaves it slower than a new arrival in its gait. It's proved that a logbook has at most 200
+entries and one for each setting, that a repeat changes nothing, and that the one pushed out is the oldest that's
+neither the first listed arrival in a prized gait nor among the stamps' walks that it's given. A gain is worked out
+just for a new entry that beats a best time (`rules/logbook.stet`). Finding the stamps' walks, that there's always
+an entry to push out, and that a forgotten best time outlasts a reload are only tested. A best time is lost if its
 own saved entry is damaged.
 
 **Nothing is forgotten that the player didn't agree to forget, and what's forgotten stays gone until it's played
-again.**
+again.** It's proved that a logbook loses just the entries for the settings that it's told to forget, with the rest
+left in order, and that it keeps note of any stamp's walk among them (`rules/logbook.stet`). It's proved that the
+page starts forgetting only after a yes to a question (`app.stet`). That those settings are the ones that it asked
+about is only tested, and so is all of saving: that they stay gone after a reload, in other tabs and when they're a
+stamp's walk. A browser that refuses to read the logbook isn't tested.
 
 **Nothing gives away how a walk ends before it has been played.** That goes for the picture, the sounds, the score,
-the charts, the rewind slider and the logbook, with its button and its question.
+the charts, the rewind slider and the logbook, with its button and its question. It's proved that the contacts
+given out for a moment are just the landings made by then, and that the map marks no mishap before the ending
+(`rules/walk.stet`, `rules/trail.stet`). That the card, the slider and the logbook wait for the ending is only tested.
 
 **The list and the chart.** It's proved that the list has just the entries of the chosen gait, best first with
 ties to the older, and that each angle and stiffness in it has one mark, for its first listed entry
 (`rules/listing.stet`).
 
-The proofs stop at `rules/`. That the page shows their answers is only tested, and so is that the walk
+But for that yes, the proofs stop at `rules/`. That the page shows their answers is only tested, and so is that the walk
 being played has the dials that are shown (a `tested claim` in `game.stet`).
 
 Everything else is only tested too: the rest of the motion, that all 18 stamps can be won, the charts and
@@ -228,7 +238,7 @@ All of the page is in `site/src`.
 |-|-|
 | `rules/` | The physics, the streets, steps, gaits, stamps and the logbook, with no vars or views |
 | `game.stet` | What the player has chosen, and the playback |
-| `logbooks.stet` | The saved tries, and the logbooks that are worked out from them |
+| `logbooks.stet` | The saved tries, the logbooks that are worked out from them, and forgetting |
 | `scene/` | The canvas |
 | `panels/` | The dials, the charts and the cards around it |
 | `sound.stet`, `link.stet`, `commands.stet` | The noises, the address and the keys |

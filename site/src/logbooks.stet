@@ -138,15 +138,15 @@ fn forget(place: Place, asked: [Try]) {
   agreed = tries.on(place, @saved.all).filter(tried => asked.has(tried)).map(tried => tried.setup)
   var changed = book_of(place)
   changed.forget(agreed, game.album.setups_on(place))
+  noted = tries.forgotten_on(place, @saved.all)
 
   // Two tabs can leave a try saved that has been pushed out. That goes too, or it would come back.
   for tried in all_tries(place) {
     if changed.find(tried.setup) is none { @saved.remove(key_for(place, tried.setup)) }
     key = forgotten_key_for(place, tried.setup)
-    if changed.forgotten.any(entry => entry.setup == tried.setup) {
-      @saved.set(key, tried)
-    } else if @saved.all.has(key) {
-      @saved.remove(key)
-    }
+    still_matters = changed.forgotten.any(entry => entry.setup == tried.setup)
+    is_noted = noted.any(other => other.setup == tried.setup)
+    if still_matters and not is_noted { @saved.set(key, tried) }
+    if is_noted and not still_matters { @saved.remove(key) }
   }
 }

@@ -19,4 +19,7 @@
 
 @media (width >= 1280px) {
   .entries { min-height: 0; max-height: none }
+
+  /* This is what an empty list says. */
+  .entries > :global(:has(> .table-icon)) { padding-block: 12px }
 }

@@ -301,3 +301,19 @@ test "neither the button nor the rest of the page gives away a walk that hasn't 
   wait(3s)
   expect tab.count(signs) == 5
 }
+
+test "if the browser's storage is full, failures can be forgotten, and no best time is lost" {
+  tab = open_with_tries(seven_tries)
+  narrow_to(tab, "Gallop")
+  forget(tab)
+  tab.set_storage_full(true)
+  narrow_to(tab, "Limp")
+  forget(tab)
+  reload(tab)
+  expect listed(tab) == ["18.0 / 12.0 / 1.2", "18.0 / 12.0 / 1.9", "10.0 / 6.0 / 0.4"]
+
+  forget(tab)
+  expect becomes_true(1s, () => tab.has_text(css("body"), "couldn't be saved"))
+  reload(tab)
+  expect tab.texts(css(".best")) == ["best 7.480 s", "best 5.990 s"]
+}

@@ -1,5 +1,4 @@
 .logbook { display: flex; flex-direction: column; gap: 6px; padding-inline: 8px }
-header { row-gap: 6px }
 h2 { padding-inline-start: 6px }
 .segmented { width: 100% }
 .segmented button { flex: auto; padding-inline: 6px; font-size: 0.75rem }
