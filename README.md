@@ -126,19 +126,24 @@ Each street has a logbook, with a list, a chart and a line by the dials that say
 
 ## The rules, and how they're kept
 
+The proofs cover the answers that the code in `rules/` works out, and that forgetting waits for a yes. It's only
+tested that the page gives that code the right street and dials, and that it shows and saves the answers.
+
+Saving matters even without a reload, since the page rebuilds a logbook from what's saved after every change. So a
+slip in saving could lose an entry or a best time, or bring a forgotten entry back, with every proof still true.
+
 **The record is true to the legs.** Steps and gaits are both read from a record of contacts. It's
 proved, for any street and dials, that the record has each landing and lift that the simulated legs
-made until the walk ended, with its boot, time and place, and nothing else. That covers jumps and
-caught boots. It's also proved that the record is in time order, and that the part given out for a moment
-of the playback is just the landings made by then (`rules/walk.stet`, `rules/watcher.stet`). How a leg
+made until the walk ended, in time order, with its boot, time and place, and nothing else. It has both
+landings of a jump, and leaves out a caught boot's (`rules/walk.stet`, `rules/watcher.stet`). How a leg
 swings, and when it lifts or is ready to land, is only tested.
 
 **Steps are counted only when the feet land alternately.** It's proved that the count is the number
 of recorded landings by one boot alone that follow one by the other boot alone. It's never more than
 twice either foot's contacts, so hopping can't run it up, and a tub that only jumps on both boots scores
-nothing (`rules/contacts.stet`). Playing on never changes whether a landing is a step. But for the
-starting one, a footprint is hollow just when it isn't counted, and it's put down to a jump, the landing
-after one or a hop as defined above (`rules/trail.stet`). The words for those are only tested.
+nothing (`rules/contacts.stet`). Playing on never changes whether a landing is a step. Each footprint
+after the first is hollow just when it isn't counted, and then has the right reason: a jump, the landing
+after one, or a hop (`rules/trail.stet`). The words for those are only tested.
 
 **The gait is named from the recorded contacts.** The code that names it is given nothing else. It's
 proved to give the names defined above for any record, from the fifth landing on, never to call a hop or
@@ -181,11 +186,10 @@ street. It has sat down only if it has been at rest for a second, or a minute ha
 didn't move at all in the last tick, as when the energy check stops it. That it does fall or sit as soon
 as it should is only tested.
 
-**Stamps.** It's proved that a walk wins one just when it arrives in a prized gait that the album
-lacks for that street, and that winning one never loses or repeats another (`rules/album.stet`). That
-the page passes it the street that was walked is only tested. It's proved that a saved album opens whole,
-and that of the stamps which are read from a damaged one, the first for each street and prized gait is
-kept. Finding them among the damage is only tested.
+**Stamps.** It's proved that a walk wins one just when it arrives in a stroll, a limp or a gallop that the
+album lacks for that street, and that winning one never loses or repeats another (`rules/album.stet`). It's
+proved that an undamaged album is read back whole, and that of the stamps which are found in a damaged one,
+the first for each of those gaits on each street is kept. Finding them among the damage is only tested.
 
 **At the sea, the score, the card and any new stamp name the same gait.** It's proved that from the
 moment of arrival, the gait worked out for the score is the one in the card's headline and on any new
@@ -193,38 +197,37 @@ stamp, and that a walk which fails never gets such a headline (`rules/verdict.st
 It's also proved that a card speaks of sliding just when a failed walk ends afloat. That afloat means in
 the water is only tested.
 
-**The logbook is true.** It's proved that an entry has the ending, the time, and the score's steps, gait and
-distance of the walk that its dials make on the street that it's given (`rules/entry.stet`). How the distance
-is rounded, and the words, are only tested. So is that nothing is entered before play reaches the ending, and
-all of saving: two tabs, damage, the entries' ages and the stamps' walks.
+**The logbook is true.** It's proved that an entry has the ending and the time of the walk that its dials make, and
+the same steps, gait and distance as the score at that ending (`rules/entry.stet`). That the distance is how far the
+tub had got is only tested, and so are the entry's words.
 
-**A best time is the quickest arrival ever entered.** It's proved that it's the time of an entry that arrived
-in that gait, listed or forgotten, and that none is quicker. Forgetting never changes it. Entering a walk never
-makes it slower, or leaves it slower than a new arrival in its gait. It's proved that a logbook has at most 200
-entries and one for each setting, that a repeat changes nothing, and that the one pushed out is the oldest that's
-neither the first listed arrival in a prized gait nor among the stamps' walks that it's given. A gain is worked out
-just for a new entry that beats a best time (`rules/logbook.stet`). Finding the stamps' walks, that there's always
-an entry to push out, and that a forgotten best time outlasts a reload are only tested. A best time is lost if its
-own saved entry is damaged.
+**A best time is the quickest arrival ever entered.** It's proved that it's the quickest arrival in that gait among
+the entries that a logbook holds, listed or forgotten. It's also proved that forgetting never changes it, that entering
+a walk never makes it slower, and that a quicker arrival replaces it. A "New best" is found just when a new entry beats
+it, by the difference between the two times (`rules/logbook.stet`). A best time is lost if its own saved entry is
+damaged.
+
+**A street keeps 200 entries.** It's proved that a logbook has at most 200, with one for each setting, and that a
+repeat changes nothing. The one pushed out is the oldest that's neither a stamp's walk nor the first listed arrival
+in a stroll, a limp or a gallop (`rules/logbook.stet`). Finding the stamps' walks, and that there's always an entry
+to push out, are only tested.
 
 **Nothing is forgotten that the player didn't agree to forget, and what's forgotten stays gone until it's played
-again.** It's proved that a logbook loses just the entries for the settings that it's told to forget, with the rest
-left in order, and that it keeps note of any stamp's walk among them (`rules/logbook.stet`). It's proved that the
-page starts forgetting only after a yes to a question (`app.stet`). That those settings are the ones that it asked
-about is only tested, and so is all of saving: that they stay gone after a reload, in other tabs and when they're a
-stamp's walk. A browser that refuses to read the logbook isn't tested.
+again.** It's proved that a logbook loses just the entries that it's told to forget, with the rest left in order, and
+that it keeps note of any stamp's walk among them (`rules/logbook.stet`). It's also proved that the page runs its code
+for forgetting only after a yes to a question (`app.stet`). The rest is only tested: that the entries which go are the
+ones that it asked about, that nothing else removes one unless the logbook is full, and that they stay gone. A browser
+that refuses to read the logbook isn't tested.
 
 **Nothing gives away how a walk ends before it has been played.** That goes for the picture, the sounds, the score,
-the charts, the rewind slider and the logbook, with its button and its question. It's proved that the contacts
-given out for a moment are just the landings made by then, and that the map marks no mishap before the ending
-(`rules/walk.stet`, `rules/trail.stet`). That the card, the slider and the logbook wait for the ending is only tested.
+the charts, the rewind slider and the logbook, with its button and its question. It's proved that the steps, the gait
+and the map's footprints come only from the landings made so far, and that the map marks no mishap before the ending
+(`rules/walk.stet`, `rules/trail.stet`). Nothing else in that list is proved. It's tested that the card, the slider
+and the logbook wait for the ending, though assistive software can read a walk's length from the slider (REVIEWS.md).
 
 **The list and the chart.** It's proved that the list has just the entries of the chosen gait, best first with
 ties to the older, and that each angle and stiffness in it has one mark, for its first listed entry
-(`rules/listing.stet`).
-
-But for that yes, the proofs stop at `rules/`. That the page shows their answers is only tested, and so is that the walk
-being played has the dials that are shown (a `tested claim` in `game.stet`).
+(`rules/listing.stet`). Where a mark is drawn, and which one a click chooses, are only tested.
 
 Everything else is only tested too: the rest of the motion, that all 18 stamps can be won, the charts and
 the map's stretches of gait, what counts as a new try, a few pixels of the picture, links and saving. The
