@@ -48,3 +48,53 @@ The built site was driven in Chromium, in real time.
   failure that ends in the water says that sliding doesn't count.
 - **The rest:** links with huge, repeated or unreadable values, a knob let go outside the picture, the shortcuts behind
   the help, and windows from 320 to 1920 px wide.
+
+## 2027-01-09, a second review, of 86e9c2c
+
+The code is the same as above, so that bug still stands. This review looked where that one didn't. Touch and high
+contrast were Chromium's emulations of them.
+
+### Bugs
+
+**1. In a high-contrast theme, the map has no footprints, and the chosen street's name can't be read.**
+
+- **Input.** Turn on forced colors (`forced-colors: active`), as a contrast theme in Windows does. In a window of
+  1280 × 800, play 18.0 / 12.0 / 1.2, which arrives, and then 22.5 / 12.0 / 1.4, which goes down the drain.
+- **Right answer.** The map shows the drain, and the footprints "beside those of the try before", as README.md says.
+  The logbook's chart has a dot and a cross, as the help says. All the text can be read.
+- **What it did.** The map had only the mishap's × and the tub's line, with no footprints of either try and no drain.
+  The contacts chart and the energy bars were blank, and the keys had lost nearly all their marks. The arrival and the
+  failure were the same empty ring. "Lather Lane" was white on white, and the chosen row's dials were black on navy.
+  A dark theme had the same blanks, with the street's name black on dark gray. The picture itself was fine.
+
+### For the owner to decide
+
+Each of these was seen, and breaks no written rule.
+
+1. **The card can say that no leg got out in front in time, when one did.** On Steam Hill, 26.5 / 6.0 / 0.3 lands its
+   left boot at 1.71 m, 45 cm ahead of the hip, and that counts as a step. The tub sinks on that spring for 170 ms, and
+   has fallen at 1.44 m. In all, 10,454 walks get those words with a boot planted ahead of the hip, though in some it has
+   only just landed.
+2. **A touch screen shows no tips.** Tapping a missing stamp or a footprint gave none, and nor did holding the footprint.
+   Only its tip says whether a hollow footprint is a jump or a hop.
+3. **On a phone, a scroll that starts on a slider turns it, and ends the walk.** At 390 × 844, an upward swipe during a
+   walk turned the stiffness from 12.0 to 20.0. A plain slider does that in Chromium too, but these stay on the screen as
+   the page scrolls.
+4. **A failure can be given the street's whole length.** On Loofah Crossing, which is 14 m long, 11.5 / 13.0 / 2.3 falls
+   2 mm short, and the score and the logbook say 14.0 m. There are 15 such walks.
+5. **Going back to the page can lose the dials that were set since the last walk.** Play 18.0 / 12.0 / 1.9, turn to
+   27.0 / 12.0 / 0.2, leave the page, and go back with the back/forward cache off. The dials are at the first setting.
+
+### What was tried, and held
+
+- **Long random play, against a model written apart in Python.** Two runs of 276 walks each, in the built page, filled a
+  logbook by playing. They then mixed new walks, repeats, stamps, abandoned walks, rewinds, reloads and forgetting, and
+  pushed out 69 entries. The list, the best times, the cards, "New stamp" and "New best" always agreed with the model.
+- **Steps and gaits of all 214,830 walks,** worked out again in Python from the native code's contacts. None differed.
+- **Doing it twice:** a double click or double tap on "Forget these" forgets nothing, even where "Forget" opens under the
+  finger. Two tabs that won different stamps at about the same moment kept both.
+- **Touch:** dragging both knobs on a phone and on tablets, and tapping each of 16 marks that touch, with three sizes of
+  finger. No panel covered a knob in 17 sizes of window.
+- **Keys:** the shortcuts from a dial, a row, a street's tab and a button that has just been disabled, rewinding by the
+  arrows, and Tab through a list of 44 rows.
+- **The rest:** dark mode, a default font of 24 px, short windows, and copying a link to dials that haven't been played.
