@@ -96,12 +96,16 @@ class Tab:
     def click(self, selector):
         self.run(f"$({selector!r}).click()")
 
-    def screenshot(self):
-        """Gives the window as a PNG, in base64, once nothing is half way through a fade."""
+    def settle(self):
+        """Waits until nothing is half way through a fade."""
         self.run("""(async () => {
           do await new Promise(done => requestAnimationFrame(() => requestAnimationFrame(done)))
-          while (document.getAnimations().some(it => it.playState == "running" && it instanceof CSSTransition))
+          while (document.getAnimations().some(it => it.playState == "running"))
         })()""")
+
+    def screenshot(self):
+        """Gives the window as a PNG, in base64."""
+        self.settle()
         return self.call("Page.captureScreenshot", optimizeForSpeed=True)["data"]
 
     def take_picture(self):

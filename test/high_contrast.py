@@ -100,6 +100,44 @@ def check_the_curbs(tab, scheme):
     expect(are_distinct([color_at(tab, ".patch.curb"), color_at(tab, ".patch.road"), color_at(tab, ".map", 0.1)]), f"{scheme}: the map's curbs")
 
 
+# The box of each line of text that's in sight. A tip lets the pointer through, but is always on top.
+LINES = """$$($("dialog[open]") ? "dialog[open] *" : "body *").flatMap(it => [...it.childNodes]).filter(it => it instanceof Text && it.data.trim()).flatMap(text => {
+  const [range, parent] = [new Range(), text.parentElement]
+  range.selectNodeContents(text)
+  const is_in_sight = box => parent.closest("[role=tooltip]") || [box.top + 1, box.bottom - 1].every(y =>
+    [box.left + 1, box.right - 1].every(x => document.elementFromPoint(x, y)?.parentElement?.contains(parent)))
+  return [...range.getClientRects()]
+    .filter(box => box.width > 4 && parent.checkVisibility({ visibilityProperty: true }) && is_in_sight(box))
+    .filter(_ => !parent.closest(".sr-only, :disabled"))
+    .map(box => [text.data, [box.x, box.y, box.width, box.height]])
+})"""
+
+# How each shape is painted. A shape is a part of the page that has no words or icon to say what it
+# is, or a stretch of gait that's too short for its name. The theme paints sliders, icons and tables.
+SHAPES = """$$("main *:not(input, svg, svg *, td)").flatMap(it => ["", "::before", "::after"].map(part => {
+  const style = getComputedStyle(it, part)
+  const is_shape = part ? style.content == '""' : it.matches(".spell") || !it.textContent && !it.querySelector("svg")
+  const fill = style.backgroundColor.endsWith(", 0)") ? "" : style.backgroundColor
+  const edge = parseFloat(style.borderBottomWidth) ? style.borderBottomColor : ""
+  return [`${it.localName}.${[...it.classList].join(".")}${part}`, is_shape ? [fill, style.backgroundImage.replace("none", ""), edge] : []]
+}))"""
+
+
+def check_everything(tab, scheme):
+    """All the text can be read, and every shape has the colors that it has without the theme."""
+    tab.take_picture()
+    lines = tab.run(LINES)
+    assert lines, "there's no text to look at"
+    for words, box in lines:
+        expect(is_readable(tab, *box), f"{scheme}: the words “{words}”")
+
+    forced = tab.run(SHAPES)
+    tab.set_theme(scheme, is_forced=False)
+    tab.settle()
+    for (name, paints), (_, usual_paints) in zip(forced, tab.run(SHAPES), strict=True):
+        expect(all(paint == usual for paint, usual in zip(paints, usual_paints) if usual), f"{scheme}: the colors of {name}")
+
+
 def in_both_themes(tab, check):
     for scheme in ["light", "dark"]:
         tab.set_theme(scheme, is_forced=True)
@@ -108,13 +146,40 @@ def in_both_themes(tab, check):
 
 with open_tab(os.environ["SITE"]) as tab:
     tab.visit("/")
+    in_both_themes(tab, check_everything)
     play(tab, 180, 120, 12)
+    in_both_themes(tab, check_everything)
     play(tab, 225, 120, 14)
     in_both_themes(tab, check_an_arrival_and_a_failure)
+
+    # A gallop has flights, and this short walk has footprints that aren't steps.
+    play(tab, 180, 120, 29)
+    in_both_themes(tab, check_everything)
+    play(tab, 225, 190, 14)
+    tab.click("[aria-label=Mute]")
+    for chosen in ["[aria-selected=true]", "[aria-current]", ".logbook [aria-pressed=true]", "[aria-label=Mute]"]:
+        x, y, width, height = boxes(tab, chosen)[0]
+        tab.call("Input.dispatchMouseEvent", type="mouseMoved", x=x + width / 2, y=y + height / 2)
+        tab.run(f"$({chosen!r}).focus({{ focusVisible: true }})")
+        if chosen == "[aria-label=Mute]":
+            tab.wait_for("[role=tooltip]")
+        in_both_themes(tab, check_everything)
+
+    for opener in ["[aria-label='How it walks']", ".forget"]:
+        tab.click(opener)
+        tab.wait_for("dialog[open]")
+        in_both_themes(tab, check_everything)
+        tab.click("dialog[open] button:not(.danger)")
+        tab.wait_for("body:not(:has(dialog[open]))")
+
     tab.click("#street-loofah")
     tab.wait_for(".patch.curb")
     in_both_themes(tab, check_the_curbs)
+    tab.resize(390, 1700)
+    tab.click("[aria-label='Copy a link']")
+    tab.wait_for(".toast")
+    in_both_themes(tab, check_everything)
 
-for fault in faults:
+for fault in dict.fromkeys(faults):
     print(f"Can't be made out, {fault}")
 sys.exit(1 if faults else 0)
