@@ -16,6 +16,7 @@ It's written in Stet, whose pages are experimental. It has been tried only in Ch
     stet run --watch    # serves it at http://127.0.0.1:8080, and needs Node 22.15 or later
     stet prove          # proves the claims
     stet test           # runs the tests, some of them in Chromium
+    stet test --scripts # also looks at the page in high contrast, and needs Python 3.10 or later
     stet release        # writes the site to site/dist
 
 After a change to the physics or the streets, also try every walk, which `stet test` doesn't:
@@ -75,6 +76,8 @@ The rules that the brief doesn't give:
 - Starting the same walk again before it has been carried back, by a button, a key or its stamp, is no new
   try. It plays from the top, and the last try's footprints and mishap stay. When it's then carried back,
   it leaves the footprints that it has made since that start.
+- In a high-contrast theme, the text and the controls take the theme's colors. The picture, the map, the charts,
+  their keys and the pips under the streets keep their own.
 
 ## The logbook
 

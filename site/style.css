@@ -50,6 +50,16 @@ main {
 .key li { margin: 0 }
 .key li::before { content: ""; display: inline-block; width: 9px; height: 9px; margin-right: 4px; border-radius: 3px; background: var(--mark); box-shadow: 0 0 0 1px var(--edge) }
 
+/* A high-contrast theme takes every fill away. So a drawing keeps its own colors, and gets an edge in the theme's. */
+@media (forced-colors: active) {
+  .drawing, .key li::before { forced-color-adjust: none }
+  .drawing { outline: 1px solid CanvasText }
+  .key { --edge: CanvasText }
+
+  /* The theme has a color for what's disabled, which the look would fade. */
+  button:disabled { border-style: dashed; opacity: 1 }
+}
+
 /* The logbook goes down the side if there's room. */
 @media (width >= 1280px) {
   main { display: grid; grid-template: auto 1fr auto / minmax(0, 1fr) 350px; max-width: 1920px; min-height: min(100dvh, 1120px) }

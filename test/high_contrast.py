@@ -108,7 +108,7 @@ LINES = """$$($("dialog[open]") ? "dialog[open] *" : "body *").flatMap(it => [..
     [box.left + 1, box.right - 1].every(x => document.elementFromPoint(x, y)?.parentElement?.contains(parent)))
   return [...range.getClientRects()]
     .filter(box => box.width > 4 && parent.checkVisibility({ visibilityProperty: true }) && is_in_sight(box))
-    .filter(_ => !parent.closest(".sr-only, :disabled"))
+    .filter(_ => !parent.closest(".sr-only"))
     .map(box => [text.data, [box.x, box.y, box.width, box.height]])
 })"""
 

@@ -26,13 +26,13 @@ pub view Budget() {
     <dl>
       <dt>"Given"</dt>
       // A tub that has risen above its start has spent some of its shove on that.
-      <dd class="bar">
+      <dd class="bar drawing">
         <Part kind="shove" joules={min(@shove, @given)}/>
         <Part kind="drop" joules={max(@drop, 0.0)}/>
       </dd>
       <dd class="figure">{in_joules(@given)}</dd>
       <dt>"Has"</dt>
-      <dd class="bar">
+      <dd class="bar drawing">
         <Part kind="motion" joules={@motion}/><Part kind="springs" joules={@springs}/>
       </dd>
       <dd class="figure">{in_joules(@held)}</dd>

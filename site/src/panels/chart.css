@@ -37,3 +37,9 @@
 
 .key { grid-column: span 2; justify-content: center; margin-top: 3px }
 .shapes li { --gait: var(--foreground) }
+
+/* The look would ring every button, and so make a cross look like a dot. */
+@media (forced-colors: active) {
+  .mark { border: 0 }
+  .tick span { color: CanvasText }
+}

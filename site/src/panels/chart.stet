@@ -29,7 +29,7 @@ pub view Chart(listed: List<Entry>) {
 
   <div class="scatter">
     <span class="up">"Spring stiffness, kN/m"</span>
-    <div class="plot" role="toolbar" aria-label="Chart of the entries">
+    <div class="plot drawing" role="toolbar" aria-label="Chart of the entries">
       for tenths in [100, 150, 200, 250] {
         <i class="tick across" style.left="{along(:angle, tenths)}%">
           <span>"{tenths / 10}°"</span>

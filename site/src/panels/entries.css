@@ -23,3 +23,10 @@
   /* This is what an empty list says. */
   .entries > :global(:has(> .table-icon)) { padding-block: 12px }
 }
+
+/* The dials fill their button, so the chosen row's highlight goes on their cell, and there's no room for a border. */
+@media (forced-colors: active) {
+  .row-link { border: 0 }
+  .entries :global(td:has([aria-current])) { background: Highlight }
+  .entries .row-link[aria-current] { background: none; color: HighlightText }
+}

@@ -29,3 +29,9 @@
 .last .print { --mark: #9a948a; top: 4px; height: 6px }
 .last .print.right { top: 44px }
 .last .mishap { top: 0; background: #7d776d; scale: 0.72 }
+
+@media (forced-colors: active) {
+  /* A short stretch of gait has only its color to go by. */
+  .spell { forced-color-adjust: none; color: CanvasText }
+  .last .mishap { background: #57524a }
+}

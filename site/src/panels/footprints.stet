@@ -42,7 +42,7 @@ pub view Footprints(children: view()) {
       }
     </div>
     <div
-      class="map"
+      class="map drawing"
       role="group"
       aria-label="A map of the street with {game.trail.prints.size.with_noun("footprint", "footprints")}"
     >

@@ -27,3 +27,10 @@
   .goal strong { display: none }
   .stamp { padding-inline: 8px }
 }
+
+/* The pips keep their colors, so they need their usual ground on the chosen street too. */
+@media (forced-colors: active) {
+  .streets :global([role=tab][aria-selected=true]) { border-color: Highlight; background: Highlight }
+  .pips { forced-color-adjust: none; border-radius: 999px; background: Canvas; box-shadow: 0 0 0 2px Canvas }
+  .pips i { opacity: 1 }
+}
