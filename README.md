@@ -23,11 +23,6 @@ After a change to the physics or the streets, also try every walk, which `stet t
 
     stet run --release slow/every_walk.stet
 
-## An open question
-
-Should forgetting a street's entries also wipe its best times? Today it doesn't, since a best time is the quickest
-arrival ever entered, and must never get slower. So the entry goes, and its time stays beside the stamp.
-
 ## How it walks
 
 The tub is a single mass of 80 kg on two weightless, damped springs. When one boot lands, the other
