@@ -93,3 +93,34 @@ test "on a phone, 200 marks side by side don't overlap, and a press finds the ri
   tab.tap(css("#mark-200-200"))
   expect dials(tab)[..2] == ["20.0°", "20.0 kN/m"] and not tab.overflows_horizontally(css("html"))
 }
+
+// Points at the middle of a mark, whatever may lie over it.
+fn point_at_mark(tab: BrowserTab, angle: Int, stiffness: Int) {
+  (plot, box) = (tab.bounding_box(css(".plot")), tab.bounding_box(css("#mark-{angle}-{stiffness}")))
+  tab.point_at(css(".plot"), box.x + box.width / 2.0 - plot.x, box.y + box.height / 2.0 - plot.y)
+}
+
+fn click_there(tab: BrowserTab) {
+  tab.pointer_down()
+  tab.pointer_up()
+}
+
+test "a mark that has the keyboard's focus leaves its neighbors their tips and their clicks" {
+  set_time_limit(120s)
+  tab = open_with_tries([(180, 120, 12), (185, 120, 12), (180, 125, 12)])
+  tab.resize(1280, 800)
+  tab.click(css("#mark-180-120"))
+  tab.press("g")
+  point_at_mark(tab, 185, 120)
+  expect becomes_true(1s, () => tab.texts(role(:tooltip)).any(tip => tip.ends_with("7.532 s")))
+  click_there(tab)
+  expect dials(tab) == ["18.5°", "12.0 kN/m", "1.2 m/s"]
+
+  set_dials(tab, 200, 100, 20)
+  tab.press_in(css(".logbook header button", text: "Stagger"), "tab")
+  tab.press("home")
+  expect tab.count(css("#mark-180-120:focus-visible")) == 1
+  point_at_mark(tab, 180, 125)
+  click_there(tab)
+  expect dials(tab) == ["18.0°", "12.5 kN/m", "1.2 m/s"]
+}
