@@ -124,3 +124,27 @@ test "a mark that has the keyboard's focus leaves its neighbors their tips and t
   click_there(tab)
   expect dials(tab) == ["18.0°", "12.5 kN/m", "1.2 m/s"]
 }
+
+// The marks reach far enough up and down to be under the tip of the one in the middle.
+test "every mark gives its own tip and dials, whichever has the focus or is showing its tip" {
+  set_time_limit(120s)
+  played = List.filled_by(21, at => (175 + at % 3 * 5, 105 + at / 3 * 5, 12))
+  tab = open_with_tries(played)
+  tab.resize(1280, 800)
+  tab.set_frame_rate(2)
+  var wrong = List<(Int, Int)>()
+  for (angle, stiffness, _) in played {
+    tab.point_at(css(".plot"), 5.0, 5.0)
+    tab.press_in(css("#mark-180-115"), "right")
+    expect becomes_true(1s, () => tab.has_text(css("main"), "18.0 / 12.0 / 1.2: "))
+
+    figures = "{angle / 10}.{angle % 10} / {stiffness / 10}.{stiffness % 10} / 1.2"
+    point_at_mark(tab, angle, stiffness)
+    has_tip = becomes_true(1s, () => tab.texts(role(:tooltip)).any(tip => tip.starts_with(figures)))
+    click_there(tab)
+    has_dials = tab.name_of(css(".here")) == "The dials are at {figures}"
+    if not (has_tip and has_dials) { wrong.push((angle, stiffness)) }
+  }
+
+  expect wrong == []
+}
