@@ -102,7 +102,8 @@ Each street has a logbook, with a list, a chart and a line by the dials that say
   forgotten. None is entered if the browser refuses to read the logbook, since it may have been.
 - Working out a full logbook takes about half a second on a laptop. The page can be used meanwhile, and the
   list, the best times and the line by the dials wait until it's whole.
-- The marks are one stop for the Tab key, and the left and right arrows move among them.
+- The marks are one stop for the Tab key, and the left and right arrows move among them. Neither the focus nor a
+  tip keeps the pointer from a mark, in the chart or on the map.
 - In a window 1280 px wide or more, the logbook is beside the picture and the deck, which make room for it.
   Otherwise it's at the bottom, and on a phone the dials stay in sight above it.
 - On a phone, the picture tilts up as the tub goes down the slipway, so that it floats below the card.

@@ -50,6 +50,9 @@ main {
 .key li { margin: 0 }
 .key li::before { content: ""; display: inline-block; width: 9px; height: 9px; margin-right: 4px; border-radius: 3px; background: var(--mark); box-shadow: 0 0 0 1px var(--edge) }
 
+/* A drawing's marks are close together, so the tip of one lets the pointer through to the others. */
+main:has(.drawing:is(:hover, :focus-within)) .floating-panel { pointer-events: none }
+
 /* A high-contrast theme takes every fill away. So a drawing keeps its own colors, and gets an edge in the theme's. */
 @media (forced-colors: active) {
   .drawing, .key li::before { forced-color-adjust: none }

@@ -95,6 +95,18 @@ def check_an_arrival_and_a_failure(tab, scheme):
         expect(are_distinct([tab.colors_in(*text_box(tab, it))[0] for it in [chosen, other]]), f"{scheme}: that {chosen} is chosen")
 
 
+def check_the_focus_on_a_mark(tab, scheme):
+    """Its ring is just outside the mark, and is there without the theme too."""
+    for is_forced in [True, False]:
+        tab.set_theme(scheme, is_forced)
+        edges = []
+        for focused in ["#mark-180-120", "#mark-225-120"]:
+            tab.run(f"$({focused!r}).focus({{ focusVisible: true }})")
+            tab.take_picture()
+            edges.append(color_at(tab, "#mark-180-120", down=-0.12))
+        expect(are_distinct(edges), f"{scheme}: which mark has the focus")
+
+
 def check_the_curbs(tab, scheme):
     tab.take_picture()
     expect(are_distinct([color_at(tab, ".patch.curb"), color_at(tab, ".patch.road"), color_at(tab, ".map", 0.1)]), f"{scheme}: the map's curbs")
@@ -151,6 +163,7 @@ with open_tab(os.environ["SITE"]) as tab:
     in_both_themes(tab, check_everything)
     play(tab, 225, 120, 14)
     in_both_themes(tab, check_an_arrival_and_a_failure)
+    in_both_themes(tab, check_the_focus_on_a_mark)
 
     # A gallop has flights, and this short walk has footprints that aren't steps.
     play(tab, 180, 120, 29)

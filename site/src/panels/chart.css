@@ -18,7 +18,10 @@
 
 /* A mark is small for a finger, so it also takes a press on the empty squares round it. */
 .mark::after { content: ""; position: absolute; inset: -100%; z-index: -1 }
-.mark:focus-visible { z-index: 1; outline-offset: 0 }
+
+/* Only the ink is raised for the focus. Raising the mark would lift those squares over its neighbors. */
+.mark:focus-visible { outline: none }
+.mark:focus-visible::before { z-index: 1; outline: 2px solid var(--ring); outline-offset: 0.5px }
 
 .mark::before, .key li::before { --ink: var(--gait, var(--muted-foreground)); background: var(--ink) }
 
