@@ -1,5 +1,5 @@
 import json
-import test_tabs { BrowserTab, becomes_true, css, open_tab, wait }
+import test_tabs { BrowserTab, becomes_true, css, open_blank_tab, open_tab, wait }
 
 // A low frame rate keeps a whole walk quick to play.
 pub fn open_page(address: Str = "/") -> BrowserTab {
@@ -86,3 +86,22 @@ pub fn nose_dives(count: Size) -> List<Dials> {
 pub const old_album = `{"stamps":[`
   + `{"place":"lather","gait":"limp","setup":{"angle":225,"stiffness":120,"shove":14}},`
   + `{"place":"lather","gait":"stroll","setup":{"angle":180,"stiffness":120,"shove":12}}]}`
+
+pub fn open_on_phone() -> BrowserTab {
+  tab = open_blank_tab()
+  tab.add_touch_screen()
+  tab.resize(390, 844)
+  tab.visit("/")
+  tab.set_frame_rate(10)
+  tab
+}
+
+// Puts a finger this share of the way along the target, and moves it right and down by so many
+// pixels.
+pub fn swipe(tab: BrowserTab, target: Str, share: F64, right: F64, down: F64) {
+  box = tab.bounding_box(target)
+  (x, y) = (box.width * share, box.height / 2.0)
+  tab.finger_down(target, x, y)
+  tab.finger_move(target, x + right, y + down)
+  tab.finger_up()
+}
