@@ -1,5 +1,5 @@
-import test_tabs { BoundingBox, becomes_true, css, open_blank_tab, role, wait }
-import ./helpers { dials, ending, open_page, play_through, score, set_dials }
+import test_tabs { BoundingBox, BrowserTab, becomes_true, css, open_blank_tab, role, wait }
+import ./helpers { dials, ending, open_on_phone, open_page, play, play_through, score, set_dials }
 
 with test_tabs
 
@@ -127,4 +127,54 @@ test "the line by the dials comes and goes without moving the buttons" {
     expect tab.bounding_box("Carry it back") == before
     tab.click("Carry it back")
   }
+}
+
+// All that the page says, and where its sliders are.
+fn state(tab: BrowserTab) -> (Text, List<Text>) {
+  sliders = ["Leg angle", "Spring stiffness", "Shove", "Rewind"]
+  expect tab.count(css("input")) == sliders.size
+  (tab.screen(), sliders.map(slider => tab.value(slider)))
+}
+
+// The swipes go straight up, and lean either way by as much as a browser still takes for a scroll.
+fn swipes_only_scroll(tab: BrowserTab, target: Str, x: F64, y: F64) -> Bool {
+  before = state(tab)
+  for right in [0.0, 40.0, -80.0] {
+    tab.finger_down(target, x, y)
+    tab.finger_move(target, x + right, y - 80.0)
+    tab.finger_up()
+    expect tab.bounding_box(css("main")).y < -30.0
+    tab.scroll_by(css("main"), 0.0, -1000.0)
+    if state(tab) != before { return false }
+  }
+
+  true
+}
+
+test "a swipe that scrolls changes nothing, whatever it starts on" {
+  set_time_limit(120s)
+  var changed = List<Text>()
+  for slider in ["Leg angle", "Spring stiffness", "Shove", "Rewind"] {
+    tab = open_on_phone()
+    play(tab, 100, 60, 4)
+    wait(1s)
+    if not swipes_only_scroll(tab, slider, 100.0, 12.0) { changed.push(slider) }
+    tab.close()
+  }
+
+  // These are just off the middles of the knobs, in pixels of the picture.
+  for (knob, x, y) in [("the angle's knob", 187.0, 283.0), ("the shove's knob", 290.0, 123.0)] {
+    tab = open_on_phone()
+    if not swipes_only_scroll(tab, css("canvas"), x, y) { changed.push(knob) }
+
+    // The knob was there to be turned.
+    before = dials(tab)
+    tab.finger_down(css("canvas"), x, y)
+    tab.finger_move(css("canvas"), x - 50.0, y)
+    expect dials(tab) != before
+    tab.finger_up()
+    tab.close()
+  }
+
+  expect changed == []
 }
