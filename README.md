@@ -68,6 +68,8 @@ The rules that the brief doesn't give:
 - The album is kept in the browser's local storage, so a browser that's killed can lose the stamps that
   were won in its last minute.
 - Turning a dial during a walk carries the tub back to the top.
+- A swipe that scrolls the page turns no slider or knob. So a finger turns one only once it has gone 16 px
+  sideways, or when it lifts without having scrolled.
 - Starting the same walk again before it has been carried back, by a button, a key or its stamp, is no new
   try. It plays from the top, and the last try's footprints and mishap stay. When it's then carried back,
   it leaves the footprints that it has made since that start.

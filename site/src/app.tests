@@ -136,16 +136,18 @@ fn state(tab: BrowserTab) -> (Text, List<Text>) {
   (tab.screen(), sliders.map(slider => tab.value(slider)))
 }
 
-// The swipes go straight up, and lean either way by as much as a browser still takes for a scroll.
+// The swipes go straight up, and lean either way. The last is at just 45°, where it's down to
+// rounding whether the browser scrolls.
 fn swipes_only_scroll(tab: BrowserTab, target: Str, x: F64, y: F64) -> Bool {
   before = state(tab)
-  for right in [0.0, 40.0, -80.0] {
+  for right in [0.0, 70.0, -70.0, -80.0] {
     tab.finger_down(target, x, y)
     tab.finger_move(target, x + right, y - 80.0)
     tab.finger_up()
-    expect tab.bounding_box(css("main")).y < -30.0
+    has_scrolled = tab.bounding_box(css("main")).y < 0.0
+    expect has_scrolled or right == -80.0
     tab.scroll_by(css("main"), 0.0, -1000.0)
-    if state(tab) != before { return false }
+    if has_scrolled and state(tab) != before { return false }
   }
 
   true
@@ -168,6 +170,7 @@ test "a swipe that scrolls changes nothing, whatever it starts on" {
     if not swipes_only_scroll(tab, css("canvas"), x, y) { changed.push(knob) }
 
     // The knob was there to be turned.
+    set_dials(tab, 180, 120, 12)
     before = dials(tab)
     tab.finger_down(css("canvas"), x, y)
     tab.finger_move(css("canvas"), x - 50.0, y)

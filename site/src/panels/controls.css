@@ -4,7 +4,7 @@
 .reading { grid-area: 1 / 2 / 2 / 4; justify-self: end; color: var(--primary-text); font-weight: 700; font-variant-numeric: tabular-nums }
 .dial small { color: var(--muted-foreground); font-size: 0.75rem }
 .dial small:last-child { text-align: end }
-.dial input { width: 100%; min-width: 0 }
+.dial :global(input) { width: 100%; min-width: 0 }
 
 /* It keeps its room while it's empty, so that the buttons don't move under a finger. */
 .tried { height: 1rem; margin: -4px 0 -2px; color: var(--muted-foreground); font-size: 0.85rem; line-height: 1rem }

@@ -3,6 +3,7 @@ import icons { Icon }
 import ../game
 import ../logbooks
 import ../rules/setup { Dial }
+import ./slider { Slider }
 
 table ends(dial: Dial) -> (Str, Str) {
   :angle     => ("mincing", "striding")
@@ -12,7 +13,7 @@ table ends(dial: Dial) -> (Str, Str) {
 
 pub view Controls() {
   <form class="panel controls" aria-label="Set up the tub" on.submit={game.let_go()}>
-    for dial in Dial.all { <Slider dial={dial}/> }
+    for dial in Dial.all { <DialRow dial={dial}/> }
     <div class="tried">
       <p aria-live="polite">
         if game.walk is none and logbooks.book is some(book) {
@@ -32,20 +33,19 @@ pub view Controls() {
   </form>
 }
 
-view Slider(dial: Dial) {
+view DialRow(dial: Dial) {
   <div class="dial">
     <label for="dial-{dial.name}">{dial.label}</label>
     <span class="reading">{game.setup.reading(dial)}</span>
     <small>{ends(dial).0}</small>
-    <input
+    <Slider
       id="dial-{dial.name}"
-      type="range"
       min={dial.least}
       max={dial.most}
       step={dial.notch}
       aria-valuetext={game.setup.reading(dial)}
-      value={game.setup.tenths(dial)}
-      on.input={game.turn(dial, value)}
+      setting={game.setup.tenths(dial)}
+      on.slide={game.turn(dial, value)}
     />
     <small>{ends(dial).1}</small>
   </div>

@@ -1,5 +1,5 @@
 import test_tabs { BrowserTab, css, wait }
-import ../helpers { dials, ending, open_on_phone, score, swipe }
+import ../helpers { dials, ending, open_on_phone, play, score, swipe }
 
 with test_tabs
 
@@ -29,4 +29,42 @@ test "dragging a thumb sideways turns its dial, and takes the tub back to the to
   swipe(tab, "Spring stiffness", 0.38, 150.0, 0.0)
   expect dials(tab) == ["18.0°", "22.0 kN/m", "1.2 m/s"]
   expect score(tab) == ["0", "—", "0.0 m"] and tab.is_visible("Let go")
+}
+
+test "a dial follows a finger as it drags, and a tap on the track sets it" {
+  tab = open_on_phone()
+  tab.finger_down("Shove", 80.0, 12.0)
+  tab.finger_move("Shove", 300.0, 30.0)
+  expect dials(tab)[2] == "3.2 m/s"
+  tab.finger_up()
+  tab.tap("Shove")
+  expect dials(tab)[2] == "1.7 m/s"
+}
+
+test "after a swipe, the keys and the mouse turn a dial at once" {
+  tab = open_on_phone()
+  swipe(tab, "Shove", 0.9, 0.0, -100.0)
+  tab.press_in("Shove", "right")
+  expect dials(tab)[2] == "1.3 m/s"
+  tab.point_at("Shove", 2.0, 12.0)
+  tab.pointer_down()
+  expect dials(tab)[2] == "0.2 m/s"
+  tab.pointer_up()
+}
+
+test "a second finger that lands on a slider during a scroll doesn't turn it" {
+  tab = open_on_phone()
+  tab.finger_down(css("canvas"), 20.0, 300.0)
+  tab.finger_move(css("canvas"), 20.0, 220.0)
+  tab.finger_down("Shove", 200.0, 12.0, finger: 2)
+  tab.finger_up(finger: 2)
+  tab.finger_up()
+  expect scrolled(tab) > 30.0 and dials(tab) == ["18.0°", "12.0 kN/m", "1.2 m/s"]
+}
+
+test "a finger can rewind a walk by dragging sideways" {
+  tab = open_on_phone()
+  play(tab, 100, 60, 4)
+  swipe(tab, "Rewind", 0.5, -120.0, 0.0)
+  expect score(tab) == ["0", "—", "0.0 m"] and tab.is_visible("Go again")
 }

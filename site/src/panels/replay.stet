@@ -1,6 +1,7 @@
 // Pausing, slowing and rewinding a walk. None of them changes what happens in it.
 import icons { Icon }
 import ../game { Speed }
+import ./slider { Slider }
 
 const notch_ms = 20
 
@@ -18,16 +19,15 @@ pub view Replay() {
       if game.is_playing { <Icon name={icons.pause}/> } else { <Icon name={icons.play}/> }
     </button>
     // Until the walk has ended, a moving thumb would give away how long it lasts.
-    <input
-      type="range"
+    <Slider
       aria-label="Rewind"
       aria-valuetext="{(F64(game.time) / 1000.0).to_fixed(2)} seconds"
       min="0"
       max={@last_notch}
       step={notch_ms}
       disabled={not game.has_ended}
-      value={if game.has_ended { game.time } else { 0 }}
-      on.input={game.seek(value)}
+      setting={if game.has_ended { game.time } else { 0 }}
+      on.slide={game.seek(value)}
     />
     <div class="segmented" role="group" aria-label="Speed">
       for speed in Speed.all {

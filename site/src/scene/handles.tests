@@ -1,5 +1,5 @@
 import test_tabs { BrowserTab, css, wait }
-import ../helpers { dials, open_page, score }
+import ../helpers { dials, open_on_phone, open_page, score }
 
 with test_tabs
 
@@ -44,4 +44,14 @@ test "letting go in the middle of a drag leaves the tub to walk" {
   point(tab, 2.4, 1.3)
   wait(1s)
   expect dials(tab)[2] == "1.2 m/s" and score(tab)[0] == "2"
+}
+
+// On this screen a meter is 77 px, so 10 px along the arrow is 0.3 m/s.
+test "a finger's nudge of a knob, too short to be told from a scroll, turns the dial as it lifts" {
+  tab = open_on_phone()
+  tab.finger_down(css("canvas"), 274.0, 127.0)
+  tab.finger_move(css("canvas"), 284.0, 127.0)
+  expect dials(tab)[2] == "1.2 m/s"
+  tab.finger_up()
+  expect dials(tab)[2] == "1.5 m/s"
 }

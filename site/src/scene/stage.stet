@@ -1,6 +1,7 @@
 // The canvas, which is painted afresh in every frame.
 import browser
 import ../game
+import ../rules/finger as fingers
 import ../rules/vector { Vector }
 import ./camera { Camera }
 import ./handles { Handle }
@@ -11,13 +12,33 @@ import ./picture
 pub view Stage() {
   var hovered: Handle? = none
   var held: Handle? = none
+  var finger = fingers.away()
+
+  fn grab(event: PointerEvent) {
+    @held = handle_under(event)
+    @finger = fingers.pressed(event.touch or event.pen, event.client_x, event.client_y)
+  }
 
   fn drag(event: PointerEvent) {
     @hovered = handle_under(event)
+    handle = @held else return
+    @finger.move_to(event.client_x, event.client_y)
+    @finger.ask(handle.setting_at(point_of(event)))
+    turn()
+  }
 
+  fn turn() {
     // A walk that starts in the middle of a drag ends the drag.
     if game.walk is not none { @held = none }
-    if @held is some(held) { game.turn(held.dial, held.setting_at(point_of(event))) }
+    if @held is some(held) and @finger.take_setting() is some(tenths) {
+      game.turn(held.dial, tenths)
+    }
+  }
+
+  fn release() {
+    @finger.lift()
+    turn()
+    @held = none
   }
 
   <canvas
@@ -25,9 +46,9 @@ pub view Stage() {
     aria-label="A bathtub on bedspring legs, on {game.place.title}"
     class.grabbable={game.walk is none and (@hovered is not none or @held is not none)}
     on.mount={await animate(element)}
-    on.pointerdown={if event.button == 0 { @held = handle_under(event) }}
+    on.pointerdown={if event.button == 0 { grab(event) }}
     on.pointermove={drag(event)}
-    on.pointerup={@held = none}
+    on.pointerup={release()}
     on.pointercancel={@held = none}
   ></canvas>
 }
