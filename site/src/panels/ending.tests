@@ -17,6 +17,24 @@ test "a tub that falls and slides into the sea is told that it doesn't count" {
   expect score(tab)[0] == "22" and tab.count(css(".pips .won")) == 0
 }
 
+test "a fall on the nose blames the front leg only if its boot was down ahead of the hip" {
+  expect ending(play_through("steam", 265, 60, 3)) == [
+    "It fell on its nose.",
+    "After 2 steps, its front leg couldn't hold it up.",
+    "Try a wider leg angle, or stiffer springs.",
+  ]
+
+  expect ending(play_through("lather", 270, 65, 25))[1]
+    == "After 6 steps, its front leg couldn't hold it up."
+  expect ending(play_through("lather", 100, 60, 4))[1]
+    == "After 1 step, no leg got out in front in time."
+}
+
+test "so it does if that boot landed only 20 ms before the fall" {
+  expect ending(play_through("loofah", 115, 130, 23))[1..3]
+    == ["After 17 steps, its front leg couldn't hold it up.", "Sliding into the sea doesn't count."]
+}
+
 test "the card of one that stays ashore says nothing of sliding" {
   tab = play_through("last_drop", 210, 90, 16)
   wait(1s)
