@@ -4,6 +4,7 @@ import ./gait { Gait }
 import ./motion
 import ./street { Hazard, Street }
 import ./walk { Walk }
+import ./watcher { is_down_ahead }
 
 pub data Verdict { headline: Text, account: Text, caveat: Text? = none, advice: Text = "" }
 
@@ -25,6 +26,17 @@ pub fn of(street: Street, walk: Walk) -> Verdict {
     result.caveat == some("Sliding into the sea doesn't count.")
   } else {
     result.caveat is none
+  }
+
+  // What the card says of a fall on the nose is true of the legs at that moment.
+  spec fallen = walk.tub_at(walk.ended).body
+  spec counted = count_steps(walk.contacts).with_noun("step", "steps")
+  claim if walk.ending == :fell_forward {
+    if any foot: Foot { is_down_ahead(fallen, foot) } {
+      result.account == "After {counted}, its front leg couldn't hold it up."
+    } else {
+      result.account == "After {counted}, no leg got out in front in time."
+    }
   }
 
   steps = count_steps(walk.contacts).with_noun("step", "steps")

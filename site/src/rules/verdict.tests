@@ -1,6 +1,7 @@
 import ./setup { Setup }
 import ./street { Stretch }
 import ./streets { Place }
+import ./trail
 
 const plain = Street { slope: 0.2, length: 12.0 }
 
@@ -47,4 +48,28 @@ test "a failed walk has a word about sliding just if it ends in the water, howev
   }
 
   expect seen.size == 4
+}
+
+// This goes by the record of contacts and the map's mishap, which are what the player can see.
+test "a card never denies a boot that's down ahead of a fall, and never blames one that isn't" {
+  var seen = Set<Bool>()
+  for place in Place.all {
+    street = place.street()
+    for angle in [100, 115, 150, 265] {
+      for stiffness in [60, 65, 130] {
+        for shove in 2..=32 by 3 {
+          walk = Walk(street, Setup { angle, stiffness, shove })
+          if walk.ending != :fell_forward { continue }
+          mishap = trail.of(walk, walk.ended).mishap else panic("a fall is marked")
+          is_ahead = walk.contacts.any(contact => contact.lifted is none and contact.x > mishap)
+          account = of(street, walk).account
+          expect account.contains("front leg") == is_ahead
+          expect account.contains("no leg") == not is_ahead
+          seen.add(is_ahead)
+        }
+      }
+    }
+  }
+
+  expect seen.size == 2
 }

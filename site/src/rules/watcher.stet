@@ -15,6 +15,10 @@ spec fn spot(body: Body, foot: Foot) -> F64? {
 
 pub spec fn is_down(body: Body, foot: Foot) -> Bool { spot(body, foot) is not none }
 
+pub spec fn is_down_ahead(body: Body, foot: Foot) -> Bool {
+  spot(body, foot) is some(x) and x > body.hip.x
+}
+
 // Where this boot came down between two ticks, if it did.
 spec fn touchdown(before: Body, after: Body, foot: Foot) -> F64? {
   if is_down(before, foot) { none } else { spot(after, foot) }
