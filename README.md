@@ -59,6 +59,8 @@ The rules that the brief doesn't give:
 - The tub has fallen once its hip is within half a meter of the street. It sits down once it has gone
   three seconds without a landing, and has been slower than 1 cm/s for the last of them. No setting
   sits down on today's streets, but many would on a flatter one.
+- The card of a fall on the nose says that the front leg couldn't hold it up if, at that moment, a boot is on the
+  street and further along than the hip, however lately it landed. Otherwise no leg got out in front in time.
 - A tub that has fallen and skids into a curb stops at its foot.
 - A tub that fails and then skids into the sea hasn't arrived, and gets no stamp or splash. If it ends
   afloat, its card says that sliding doesn't count.

@@ -9,7 +9,7 @@ test "a tub that falls and slides into the sea is told that it doesn't count" {
   tab = play_through("last_drop", 110, 140, 19)
   expect ending(tab) == [
     "It fell on its nose.",
-    "After 22 steps, no leg got out in front in time.",
+    "After 22 steps, its front leg couldn't hold it up.",
     "Sliding into the sea doesn't count.",
     "Try a wider leg angle, or stiffer springs.",
   ]

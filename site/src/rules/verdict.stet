@@ -1,5 +1,6 @@
 // What the page says about a walk that's over.
 import ./contacts { Foot, Time, count_steps }
+import ./energy { Body }
 import ./gait { Gait }
 import ./motion
 import ./street { Hazard, Street }
@@ -52,7 +53,11 @@ pub fn of(street: Street, walk: Walk) -> Verdict {
     }
     :fell_forward => Verdict {
       headline: "It fell on its nose.",
-      account: "After {steps}, no leg got out in front in time.",
+      account: if has_boot_ahead(walk.tub_at(walk.ended).body) {
+        "After {steps}, its front leg couldn't hold it up."
+      } else {
+        "After {steps}, no leg got out in front in time."
+      },
       advice: "Try a wider leg angle, or stiffer springs.",
     }
     :fell_backward => Verdict {
@@ -73,6 +78,10 @@ pub fn of(street: Street, walk: Walk) -> Verdict {
   }
 
   verdict
+}
+
+fn has_boot_ahead(body: Body) -> Bool {
+  Foot.all.any(foot => body.leg(foot) is :planted(boot, _) and boot.x > body.hip.x)
 }
 
 table verb(gait: Gait) -> Str {
