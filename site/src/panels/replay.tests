@@ -1,5 +1,5 @@
-import test_tabs { becomes_true, css, wait }
-import ../helpers { ending, open_page, play_through, score }
+import test_tabs { BrowserTab, becomes_true, css, wait }
+import ../helpers { ending, open_page, play_through, score, set_dials }
 
 with test_tabs
 
@@ -80,4 +80,33 @@ test "the slider reaches the moment at which playing stops, however long the wal
     tab.press("end")
     expect tab.attribute("Rewind", "aria-valuetext") == stopped
   }
+}
+
+// All that the slider tells assistive software.
+fn told(tab: BrowserTab) -> List<Text?> {
+  ["aria-label", "aria-valuetext", "min", "max", "step", "disabled"].map(
+    name => tab.attribute("Rewind", name)
+  ) + [some(tab.value("Rewind"))]
+}
+
+fn pause_after(tab: BrowserTab, time: Duration) {
+  tab.click(css(".go"))
+  wait(time)
+  tab.click("Pause")
+}
+
+test "the slider is the same for a fall and for an arrival, until play reaches the ending" {
+  tab = open_page()
+  set_dials(tab, 100, 60, 5)
+  pause_after(tab, 500ms)
+  of_fall = told(tab)
+  set_dials(tab, 180, 120, 13)
+  pause_after(tab, 500ms)
+  expect told(tab) == of_fall and tab.is_disabled("Rewind")
+
+  tab.click("Play")
+  expect becomes_true(8s, () => tab.is_enabled("Rewind"))
+  expect tab.attribute("Rewind", "min") == some("0")
+  expect tab.attribute("Rewind", "max") == some("10460")
+  expect 7440 <= (tab.value("Rewind").to_int() else 0) <= 7560
 }
