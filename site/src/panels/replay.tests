@@ -1,5 +1,8 @@
 import test_tabs { BrowserTab, becomes_true, css, wait }
 import ../helpers { ending, open_page, play_through, score, set_dials }
+import ../rules/setup { Setup }
+import ../rules/streets { Place }
+import ../rules/walk { Walk }
 
 with test_tabs
 
@@ -109,4 +112,35 @@ test "the slider is the same for a fall and for an arrival, until play reaches t
   expect tab.attribute("Rewind", "min") == some("0")
   expect tab.attribute("Rewind", "max") == some("10460")
   expect 7440 <= (tab.value("Rewind").to_int() else 0) <= 7560
+}
+
+// These arrive, go down a drain, trip on a curb, topple backward, fall on the nose and slide into
+// the sea. What the slider should tell is worked out from the clock alone.
+test "however a walk will end, until then its slider tells only how long it has played" {
+  set_time_limit(120s)
+  (place, angle, stiffness, shove) = each(
+    (Place.lather, 180, 120, 29),
+    (Place.lather, 225, 120, 14),
+    (Place.last_drop, 210, 90, 16),
+    (Place.lather, 225, 190, 14),
+    (Place.steam, 265, 60, 3),
+    (Place.loofah, 115, 130, 23),
+  )
+
+  ended = Walk(place.street(), Setup { angle, stiffness, shove }).ended
+  tab = open_page("/?street={place.name}&angle={angle}&stiffness={stiffness}&shove={shove}")
+  var expected = told(tab)
+  tab.click("Fast forward")
+
+  // Going again hides the ending again.
+  for _ in 0..2 {
+    tab.click(css(".go"))
+    for played in 0..Int(ended) by 900 {
+      expected[1] = "{(F64(played) / 1000.0).to_fixed(2)} seconds"
+      expect told(tab) == expected
+      wait(300ms)
+    }
+
+    expect becomes_true(1s, () => tab.is_enabled("Rewind"))
+  }
 }
