@@ -226,7 +226,7 @@ that refuses to read the logbook isn't tested.
 the charts, the rewind slider and the logbook, with its button and its question. It's proved that the steps, the gait
 and the map's footprints come only from the landings made so far, and that the map marks no mishap before the ending
 (`rules/walk.stet`, `rules/trail.stet`). Nothing else in that list is proved. It's tested that the card, the slider
-and the logbook wait for the ending, though assistive software can read a walk's length from the slider (REVIEWS.md).
+and the logbook wait for the ending, and that until then the slider tells assistive software only the time played.
 
 **The list and the chart.** It's proved that the list has just the entries of the chosen gait, best first with
 ties to the older, and that each angle and stiffness in it has one mark, for its first listed entry

@@ -18,12 +18,12 @@ pub view Replay() {
     >
       if game.is_playing { <Icon name={icons.pause}/> } else { <Icon name={icons.play}/> }
     </button>
-    // Until the walk has ended, a moving thumb would give away how long it lasts.
+    // Until the walk has ended, its range or a moving thumb would give away how long it lasts.
     <Slider
       aria-label="Rewind"
       aria-valuetext="{(F64(game.time) / 1000.0).to_fixed(2)} seconds"
       min="0"
-      max={@last_notch}
+      max={if game.has_ended { @last_notch } else { 0 }}
       step={notch_ms}
       disabled={not game.has_ended}
       setting={if game.has_ended { game.time } else { 0 }}
