@@ -13,11 +13,11 @@ that you're done with.
 
 It's written in Stet, whose pages are experimental. It has been tried only in Chromium.
 
-    stet run --watch    # serves it at http://127.0.0.1:8080, and needs Node 22.15 or later
-    stet prove          # proves the claims
-    stet test           # runs the tests, some of them in Chromium
-    stet test --scripts # also looks at the page in high contrast, and needs Python 3.10 or later
-    stet release        # writes the site to site/dist
+    stet run --watch       # serves it at http://127.0.0.1:8080, and needs Node 22.15 or later
+    stet prove             # proves the claims
+    stet test              # runs the tests, some of them in Chromium
+    stet test --scripts    # also looks at the page in high contrast, and needs Python 3.10 or later
+    stet release           # writes the site to site/dist
 
 After a change to the physics or the streets, also try every walk, which `stet test` doesn't:
 
@@ -189,6 +189,10 @@ street. It has sat down only if it has been at rest for a second, or a minute ha
 didn't move at all in the last tick, as when the energy check stops it. That it does fall or sit as soon
 as it should is only tested.
 
+**What the card says of a fall is true.** It's proved that the card of a fall on the nose blames the front leg just
+when a boot is planted ahead of the hip at that moment, and otherwise says that no leg got out in front
+(`rules/verdict.stet`). The words for the other endings are only tested.
+
 **Stamps.** It's proved that a walk wins one just when it arrives in a stroll, a limp or a gallop that the
 album lacks for that street, and that winning one never loses or repeats another (`rules/album.stet`). It's
 proved that an undamaged album is read back whole, and that of the stamps which are found in a damaged one,
@@ -234,7 +238,9 @@ ties to the older, and that each angle and stiffness in it has one mark, for its
 
 Everything else is only tested too: the rest of the motion, that all 18 stamps can be won, the charts and
 the map's stretches of gait, what counts as a new try, a few pixels of the picture, links and saving. The
-moments that make a noise are tested, but how they sound isn't.
+moments that make a noise are tested, but how they sound isn't. Swipes and high contrast are tested in Chromium's
+emulations of them, and not on real devices. A page test can't force colors, so `test/high_contrast.py` drives the
+built site for that.
 
 ## The code
 
@@ -242,7 +248,7 @@ All of the page is in `site/src`.
 
 | | |
 |-|-|
-| `rules/` | The physics, the streets, steps, gaits, stamps and the logbook, with no vars or views |
+| `rules/` | The physics, the streets, steps, gaits, stamps, the logbook and telling a drag from a scroll, with no vars or views |
 | `game.stet` | What the player has chosen, and the playback |
 | `logbooks.stet` | The saved tries, the logbooks that are worked out from them, and forgetting |
 | `scene/` | The canvas |
@@ -252,4 +258,4 @@ All of the page is in `site/src`.
 It uses Stet's look, icons, tabs, dialog, toasts, tooltips, shortcuts, list_keys and extra/data_table. It
 leaves out extra/zoomable, since the camera follows the tub and a drag in the picture turns a dial, and the
 logbook's chart has room for every mark without it. It leaves out the table's own sorting and filters, since the
-order is fixed and the chart is narrowed with the list.
+order is fixed and the chart is narrowed with the list. It leaves out widgets/range_slider, which is for two thumbs.
