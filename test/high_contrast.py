@@ -33,6 +33,11 @@ def boxes(tab, selector):
     return tab.run(f"$$({selector!r}).map(it => it.getBoundingClientRect()).map(box => [box.x, box.y, box.width, box.height])")
 
 
+def hover(tab, selector):
+    x, y, width, height = boxes(tab, selector)[0]
+    tab.call("Input.dispatchMouseEvent", type="mouseMoved", x=x + width / 2, y=y + height / 2)
+
+
 def color_at(tab, selector, across=0.5, down=0.5):
     x, y, width, height = boxes(tab, selector)[0]
     return tab.colors_in(x + across * width - 0.25, y + down * height - 0.25, 0.5, 0.5)[0]
@@ -106,13 +111,16 @@ def check_the_focus_on_a_mark(tab, scheme):
             edges.append(color_at(tab, "#mark-180-120", down=-0.12))
         expect(are_distinct(edges), f"{scheme}: which mark has the focus")
 
+    tab.run("document.activeElement.blur()")
+    tab.wait_for("body:not(:has([role=tooltip]))")
+
 
 def check_the_curbs(tab, scheme):
     tab.take_picture()
     expect(are_distinct([color_at(tab, ".patch.curb"), color_at(tab, ".patch.road"), color_at(tab, ".map", 0.1)]), f"{scheme}: the map's curbs")
 
 
-# The box of each line of text that's in sight. A tip lets the pointer through, but is always on top.
+# The box of each line of text that's in sight. A tip may let the pointer through, but is always on top.
 LINES = """$$($("dialog[open]") ? "dialog[open] *" : "body *").flatMap(it => [...it.childNodes]).filter(it => it instanceof Text && it.data.trim()).flatMap(text => {
   const [range, parent] = [new Range(), text.parentElement]
   range.selectNodeContents(text)
@@ -171,8 +179,7 @@ with open_tab(os.environ["SITE"]) as tab:
     play(tab, 225, 190, 14)
     tab.click("[aria-label=Mute]")
     for chosen in ["[aria-selected=true]", "[aria-current]", ".logbook [aria-pressed=true]", "[aria-label=Mute]"]:
-        x, y, width, height = boxes(tab, chosen)[0]
-        tab.call("Input.dispatchMouseEvent", type="mouseMoved", x=x + width / 2, y=y + height / 2)
+        hover(tab, chosen)
         tab.run(f"$({chosen!r}).focus({{ focusVisible: true }})")
         if chosen == "[aria-label=Mute]":
             tab.wait_for("[role=tooltip]")
@@ -191,6 +198,10 @@ with open_tab(os.environ["SITE"]) as tab:
     tab.resize(390, 1700)
     tab.click("[aria-label='Copy a link']")
     tab.wait_for(".toast")
+
+    # A toast stays for as long as the pointer is on it.
+    tab.settle()
+    hover(tab, ".toast")
     in_both_themes(tab, check_everything)
 
 for fault in dict.fromkeys(faults):
