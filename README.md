@@ -242,6 +242,13 @@ moments that make a noise are tested, but how they sound isn't. Swipes and high 
 emulations of them, and not on real devices. A page test can't force colors, so `test/high_contrast.py` drives the
 built site for that.
 
+## Known limits
+
+- A touch screen shows no tips. Only its tip says whether a hollow footprint is a jump or a hop.
+- A failure just short of the line can show the street's whole length. On Loofah Crossing, which is 14 m long,
+  11.5 / 13.0 / 2.3 falls 2 mm short, and the score and the logbook say 14.0 m.
+- A reload loses dials that weren't played. The address holds only those of the latest walk or copied link.
+
 ## The code
 
 All of the page is in `site/src`.
