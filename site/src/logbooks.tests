@@ -125,6 +125,25 @@ test "a street keeps 200 entries, and a stamp's walk and a best time are never p
   expect line_for(tab, 100, 60, 2) == "Not tried yet."
 }
 
+test "a walk can win a stamp, beat a best time and push that time's entry out, all at once" {
+  set_time_limit(120s)
+  tab = open_with_tries([(180, 120, 15)] + nose_dives(199))
+  play(tab, 180, 120, 18)
+  expect tab.texts(css(".prize")) == ["New stamp! That's 1 of 18.", "New best stroll, by 0.112 s!"]
+  expect entry_count(tab) == 200 and line_for(tab, 180, 120, 15) == "Not tried yet."
+  expect line_for(tab, 100, 60, 2).starts_with("Fell on its nose")
+}
+
+// Two tabs that enter walks at the same moment can leave 201 saved, and the oldest isn't listed.
+test "a setting that was pushed out, but is still saved, is entered afresh as the newest" {
+  set_time_limit(120s)
+  tab = open_with_tries(nose_dives(201))
+  expect line_for(tab, 100, 60, 2) == "Not tried yet."
+  play(tab, 100, 60, 2)
+  expect [3, 2].map(shove => line_for(tab, 100, 60, shove) == "Not tried yet.") == [true, false]
+  expect entry_count(tab) == 200 and tab.stored_file("logbook/lather-100-60-3") is none
+}
+
 test "two tabs that add to a full logbook at the same moment keep both entries" {
   set_time_limit(120s)
   first = open_with_tries(nose_dives(200))

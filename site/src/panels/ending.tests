@@ -1,7 +1,11 @@
-import test_tabs { BrowserTab, css, wait }
+import json
+import test_tabs { BrowserTab, becomes_true, css, wait }
 import ../helpers {
-  choose_street, dials, ending, old_album, open_page, open_with_tries, play, play_through, score,
+  choose_street, dials, ending, old_album, open_page, open_with_tries, play, play_through, rows,
+  score,
 }
+import ../rules/gait { Gait }
+import ../rules/streets { Place }
 
 with test_tabs
 
@@ -43,6 +47,68 @@ test "the card of one that stays ashore says nothing of sliding" {
   expect ending(tab)[2] == "A small turn of any dial moves every footprint."
 }
 
+test "a backward fall blames the front leg, even if both boots have left the street" {
+  tab = open_page()
+  play(tab, 260, 205, 9)
+  expect ending(tab) == [
+    "It toppled backward.",
+    "After 5 steps, it couldn't get over its own front leg.",
+    "Try a narrower leg angle, or softer springs.",
+  ]
+
+  expect rows(tab) == ["26.0 / 20.5 / 0.9 backward 5 Gallop 1.4 m"]
+}
+
+test "the card of a street's third stamp has no advice, and leads on to the next street" {
+  set_time_limit(120s)
+  tab = open_page()
+  for (angle, stiffness, shove) in [(180, 120, 12), (225, 120, 8), (180, 120, 29)] {
+    play(tab, angle, stiffness, shove)
+  }
+
+  expect ending(tab) == [
+    "It galloped to the sea!",
+    "That took 13 steps and 6.0 seconds.",
+    "New stamp! That's 3 of 18.",
+  ]
+
+  expect tab.texts(css(".ending button")) == ["On to Loofah Crossing"]
+}
+
+// It doesn't matter here which dials won them.
+fn album_without(missing: (Place, Gait)) -> Text {
+  var stamps = List<Text>()
+  for place in Place.all {
+    for gait in [Gait.stroll, :limp, :gallop] {
+      if (place, gait) == missing { continue }
+      stamps.push(
+        json.fill(
+          `{"place":?,"gait":?,"setup":{"angle":100,"stiffness":60,"shove":4}}`,
+          place,
+          gait,
+        )
+      )
+    }
+  }
+
+  `{"stamps":[` + stamps.join(",") + "]}"
+}
+
+test "the card of the last stamp in town sends the player to have a bath" {
+  tab = open_page("/?street=last_drop")
+  tab.store(:local, "album", album_without((:last_drop, :gallop)))
+  tab.reload()
+  play(tab, 120, 160, 24)
+  expect ending(tab) == [
+    "It galloped to the sea!",
+    "That took 20 steps and 5.7 seconds.",
+    "New stamp! That's 18 of 18.",
+    "You have every stamp in town. Go and have a bath.",
+  ]
+
+  expect tab.count(css(".ending button")) == 0
+}
+
 fn news(tab: BrowserTab) -> List<Text> { ending(tab).filter(line => line.contains("best")) }
 
 // What's beside the stamps for the stroll, the limp and the gallop.
@@ -80,6 +146,21 @@ test "a card speaks of a new best, but not for a first arrival, a tie, a repeat 
   expect dials(tab) == ["18.0°", "12.0 kN/m", "1.2 m/s"]
   choose_street(tab, "Loofah Crossing")
   expect bests(tab) == ["", "", ""]
+}
+
+test "a new best comes back with its card after a rewind, but not after going again" {
+  set_time_limit(120s)
+  tab = open_page()
+  for shove in [12, 18] { play(tab, 180, 120, shove) }
+  expect news(tab) == ["New best stroll, by 0.214 s!"]
+  tab.type("Rewind", "3000")
+  expect ending(tab).is_empty()
+  tab.click("Play")
+  expect becomes_true(3s, () => not ending(tab).is_empty())
+  expect news(tab) == ["New best stroll, by 0.214 s!"]
+  tab.click("Go again")
+  expect ending(tab).is_empty() and becomes_true(4s, () => not ending(tab).is_empty())
+  expect news(tab).is_empty()
 }
 
 test "a stamp whose walk now fails has no best time, until that gait arrives" {

@@ -53,6 +53,25 @@ test "it can be narrowed to any one gait, failures included" {
   expect rows(tab).size == 7
 }
 
+test "a narrowed list stays so from street to street" {
+  set_time_limit(120s)
+  tab = open_page("/?street=loofah")
+  for (angle, stiffness, shove) in [(115, 130, 23), (225, 120, 13), (180, 120, 12)] {
+    play(tab, angle, stiffness, shove)
+  }
+
+  limp = "22.5 / 12.0 / 1.3 sea 17 Limp 14.0 m 9.594 s"
+  expect rows(tab)
+    == [limp, "11.5 / 13.0 / 2.3 nose 17 Gallop 14.0 m", "18.0 / 12.0 / 1.2 drain 13 Stroll 10.9 m"]
+
+  narrow_to(tab, "Limp")
+  choose_street(tab, "Lather Lane")
+  expect tab.texts(css(".logbook [aria-pressed=true]")) == ["Limp"]
+  expect rows(tab).is_empty() and tab.has_text(css(".entries"), "No limps yet.")
+  choose_street(tab, "Loofah Crossing")
+  expect rows(tab) == [limp]
+}
+
 test "a tub that slides into the sea is entered as a failure, with the score at its fall" {
   tab = play_through("last_drop", 110, 140, 19)
   expect rows(tab) == ["11.0 / 14.0 / 1.9 nose 22 Gallop 18.8 m"]

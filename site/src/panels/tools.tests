@@ -28,6 +28,19 @@ test "the keys that the help lists work, even while a dial has the focus" {
   expect tab.attribute("Mute", "aria-pressed") == some("true")
 }
 
+test "holding P down pauses a walk just once" {
+  tab = open_page()
+  tab.click("Let go")
+  wait(1s)
+  tab.key_down("p")
+  for _ in 0..3 { tab.key_repeat("p") }
+  tab.key_up("p")
+  expect score(tab)[0] == "2" and tab.is_visible("Play")
+  paused = score(tab)
+  wait(2s)
+  expect score(tab) == paused and tab.is_visible("Play")
+}
+
 test "the help says what happens when both boots land together" {
   tab = open_page()
   tab.click("How it walks")

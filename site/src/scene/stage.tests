@@ -1,4 +1,4 @@
-import test_tabs { BrowserTab, css, wait }
+import test_tabs { BrowserTab, TestColor, css, wait }
 import ../helpers { open_page }
 
 with test_tabs
@@ -55,4 +55,24 @@ test "a curb is drawn in yellow where a boot would catch on it" {
   wait(200ms)
   expect color_near_tub(tab, 4.35, -0.87) == (255, 201, 60)
   expect color_near_tub(tab, 4.2, -0.84) != (255, 201, 60)
+}
+
+// The colors at a grid of points all over the picture.
+fn samples(tab: BrowserTab) -> List<TestColor> {
+  box = tab.bounding_box(css("canvas"))
+  List.filled_by(400, at => {
+    (across, down) = ((F64(at % 20) + 0.5) / 20.0, (F64(at / 20) + 0.5) / 20.0)
+    tab.color_at(css("canvas"), box.width * across, box.height * down)
+  })
+}
+
+test "the picture of a waiting tub stands still, just if reduced motion is asked for" {
+  set_time_limit(120s)
+  is_reduced = each(true, false)
+  tab = open_page()
+  tab.set_reduced_motion(is_reduced)
+  wait(1s)
+  early = samples(tab)
+  wait(3s)
+  expect (samples(tab) == early) == is_reduced
 }
