@@ -1,4 +1,4 @@
-import test_tabs { BoundingBox, BrowserTab, becomes_true, css, open_blank_tab, role, wait }
+import test_tabs { BrowserTab, becomes_true, css, open_blank_tab, role, wait }
 import ./helpers { dials, ending, open_on_phone, open_page, play, play_through, score, set_dials }
 
 with test_tabs
@@ -60,14 +60,10 @@ test "on a phone it all fits, and the ending doesn't move the dials" {
   expect tab.bounding_box("Shove") == before and not tab.overflows_horizontally(css("html"))
 }
 
-fn overlaps(a: BoundingBox, b: BoundingBox) -> Bool {
-  a.x < b.x + b.width and b.x < a.x + a.width and a.y < b.y + b.height and b.y < a.y + a.height
-}
-
 test "on a phone the score can still be read once a boot has gone down a drain" {
   tab = play_through("loofah", 180, 120, 12)
   tab.resize(360, 740)
-  expect not overlaps(tab.bounding_box(css(".ending")), tab.bounding_box(css(".score")))
+  expect not tab.bounding_box(css(".ending")).overlaps(tab.bounding_box(css(".score")))
 }
 
 // A stagger to the sea has the wordiest card.
@@ -79,7 +75,7 @@ test "no card or panel covers another, in a window of any size" {
       tab.resize(width, height)
       boxes = tab.bounding_boxes(css(".masthead, .score, .goal, .ending, .panel"))
       expect boxes.size == 9
-      for at, box in boxes { expect not boxes[..at].any(other => overlaps(box, other)) }
+      for at, box in boxes { expect not boxes[..at].any(other => box.overlaps(other)) }
     }
   }
 }

@@ -27,6 +27,9 @@ pub fn dials(tab: BrowserTab) -> List<Text> { tab.texts(css(".dial .reading")) }
 
 pub fn score(tab: BrowserTab) -> List<Text> { tab.texts(css(".score dd")) }
 
+// The gaits of the chosen street's stamps.
+pub fn stamps_won(tab: BrowserTab) -> List<Text> { tab.texts(css(".stamp.won")) }
+
 pub fn choose_street(tab: BrowserTab, title: Str) { tab.click(css(".street-name", text: title)) }
 
 pub fn ending(tab: BrowserTab) -> List<Text> { tab.texts(css(".ending h2, .ending p")) }
@@ -44,6 +47,15 @@ pub fn tried(tab: BrowserTab) -> Text { tab.texts(css(".tried")).join("") }
 
 // The logbook's rows that are in view, or near it.
 pub fn rows(tab: BrowserTab) -> List<Text> { tab.texts(css(".entries tr:has(button)")) }
+
+// Just the dials of those rows.
+pub fn listed(tab: BrowserTab) -> List<Text> { tab.texts(css(".entries button")) }
+
+// The logbook pauses as it opens, and a test's clock stands still until it waits.
+pub fn reload_and_wait(tab: BrowserTab) {
+  tab.reload()
+  expect becomes_true(5s, () => tried(tab) != "")
+}
 
 pub fn narrow_to(tab: BrowserTab, title: Str) {
   tab.click(css(".logbook header button", text: title))
@@ -67,8 +79,7 @@ pub fn open_with_tries(played: [Dials]) -> BrowserTab {
     )
   }
 
-  tab.reload()
-  expect becomes_true(5s, () => tried(tab) != "")
+  reload_and_wait(tab)
   tab
 }
 

@@ -1,6 +1,7 @@
 import test_tabs { BrowserTab, becomes_true, css, wait }
 import ./helpers {
-  choose_street, nose_dives, old_album, open_page, open_with_tries, play, rows, set_dials, tried,
+  choose_street, listed, nose_dives, old_album, open_page, open_with_tries, play, reload_and_wait,
+  rows, set_dials, stamps_won, tried,
 }
 
 with test_tabs
@@ -46,7 +47,7 @@ test "an old album's walks are entered as the page opens, as they end now" {
   tab.store(:local, "album", old_album)
   for _ in 0..2 {
     tab.reload()
-    expect tab.texts(css(".stamp.won")) == ["Stroll", "Limp"]
+    expect stamps_won(tab) == ["Stroll", "Limp"]
     expect rows(tab) == [stroll, "22.5 / 12.0 / 1.4 drain 7 Limp 6.2 m"]
   }
 }
@@ -63,9 +64,9 @@ test "stamps' walks are entered in the order won, each on its own street" {
       + `{"place":"lather","gait":"stroll","setup":{"angle":165,"stiffness":125,"shove":14}}]}`,
   )
   tab.reload()
-  expect tab.texts(css(".entries button")) == ["18.0 / 12.0 / 1.8", "16.5 / 12.5 / 1.4"]
+  expect listed(tab) == ["18.0 / 12.0 / 1.8", "16.5 / 12.5 / 1.4"]
   choose_street(tab, "Steam Hill")
-  expect tab.texts(css(".entries button")) == ["21.5 / 6.5 / 1.9"]
+  expect listed(tab) == ["21.5 / 6.5 / 1.9"]
 }
 
 test "two tabs keep each other's entries, and an unreadable one costs only itself" {
@@ -86,7 +87,7 @@ test "two tabs keep each other's entries, and an unreadable one costs only itsel
   for damaged in [whole[..20], "", whole.replace("19", "99"), whole.replace("19", "18")] {
     first.store_file(key, damaged.bytes)
     first.reload()
-    expect rows(first) == [stroll, nose] and first.texts(css(".stamp.won")) == ["Stroll"]
+    expect rows(first) == [stroll, nose] and stamps_won(first) == ["Stroll"]
   }
 
   play(first, 180, 120, 19)
@@ -119,8 +120,8 @@ test "a street keeps 200 entries, and a stamp's walk and a best time are never p
   expect line_for(tab, 100, 60, 2) == "Not tried yet."
   expect tab.stored_file("logbook/lather-100-60-2") is none
 
-  tab.reload()
-  expect becomes_true(5s, () => entry_count(tab) == 200)
+  reload_and_wait(tab)
+  expect entry_count(tab) == 200
   expect rows(tab)[..2] == ["18.0 / 12.0 / 1.8 sea 15 Stroll 12.0 m 7.266 s", stroll]
   expect line_for(tab, 100, 60, 2) == "Not tried yet."
 }
@@ -157,8 +158,7 @@ test "two tabs that add to a full logbook at the same moment keep both entries" 
   wait(4s)
   for tab in [first, second] {
     expect entry_count(tab) == 200
-    expect tab.texts(css(".entries button"))[..2].sorted()
-      == ["16.5 / 12.5 / 1.4", "18.0 / 12.0 / 1.8"]
+    expect listed(tab)[..2].sorted() == ["16.5 / 12.5 / 1.4", "18.0 / 12.0 / 1.8"]
     expect [2, 3, 4].map(shove => line_for(tab, 100, 60, shove) == "Not tried yet.")
       == [true, true, false]
   }

@@ -1,8 +1,8 @@
 import json
 import test_tabs { BrowserTab, becomes_true, css, wait }
 import ../helpers {
-  choose_street, dials, ending, old_album, open_page, open_with_tries, play, play_through, rows,
-  score,
+  choose_street, dials, ending, listed, old_album, open_page, open_with_tries, play, play_through,
+  reload_and_wait, rows, score,
 }
 import ../rules/gait { Gait }
 import ../rules/streets { Place }
@@ -133,13 +133,10 @@ test "a card speaks of a new best, but not for a first arrival, a tie, a repeat 
   }
 
   for _ in 0..2 {
-    expect tab.texts(css(".entries button"))
+    expect listed(tab)
       == ["10.0 / 14.0 / 0.4", "18.0 / 12.0 / 1.8", "16.5 / 12.5 / 1.4", "18.0 / 12.0 / 1.2"]
     expect bests(tab) == ["best 7.266 s", "", ""]
-    tab.reload()
-
-    // The logbook pauses as it opens, and a test's clock stands still until it waits.
-    wait(10ms)
+    reload_and_wait(tab)
   }
 
   tab.click("Watch your stroll again")

@@ -1,7 +1,7 @@
 import test_tabs { BrowserTab, becomes_true, css, wait }
 import ../helpers {
-  choose_street, dials, narrow_to, nose_dives, open_page, open_with_tries, play, score, set_dials,
-  seven_tries, tried,
+  choose_street, dials, listed, narrow_to, nose_dives, open_page, open_with_tries, play,
+  reload_and_wait, score, set_dials, seven_tries, tried,
 }
 
 with test_tabs
@@ -16,14 +16,6 @@ fn forget(tab: BrowserTab) {
   tab.click("Forget these")
   tab.click("Forget")
 }
-
-// The logbook pauses as it opens, and a test's clock stands still until it waits.
-fn reload(tab: BrowserTab) {
-  tab.reload()
-  expect becomes_true(5s, () => tried(tab) != "")
-}
-
-fn listed(tab: BrowserTab) -> List<Text> { tab.texts(css(".entries button")) }
 
 test "it asks first, and forgetting leaves the dials and the footprints" {
   tab = open_page()
@@ -61,7 +53,7 @@ test "a narrowed list forgets just its own gait, and stays narrowed" {
     expect tab.count(css(".mark")) == 2
     expect listed(tab)
       == ["18.0 / 12.0 / 2.9", "18.0 / 12.0 / 1.2", "18.0 / 12.0 / 1.9", "10.0 / 6.0 / 0.4"]
-    reload(tab)
+    reload_and_wait(tab)
   }
 }
 
@@ -88,7 +80,7 @@ test "a forgotten setting is entered afresh, as the newest" {
   for shove in [16, 14] { play(tab, 225, 120, shove) }
   for _ in 0..2 {
     expect listed(tab) == ["22.5 / 12.0 / 1.6", "22.5 / 12.0 / 1.4"]
-    reload(tab)
+    reload_and_wait(tab)
   }
 }
 
@@ -130,7 +122,7 @@ test "another tab doesn't bring back what's forgotten" {
   play(second, 180, 120, 19)
   for tab in [first, second] {
     expect listed(tab) == ["18.0 / 12.0 / 1.9"]
-    reload(tab)
+    reload_and_wait(tab)
     expect listed(tab) == ["18.0 / 12.0 / 1.9"]
   }
 }
@@ -143,7 +135,7 @@ test "a full logbook is forgotten whole, and one that was pushed out doesn't com
   tab.click("Forget")
   for _ in 0..2 {
     expect tab.has_text(css(".entries"), "No entries yet.") and tab.is_disabled("Forget these")
-    reload(tab)
+    reload_and_wait(tab)
   }
 }
 
@@ -157,7 +149,7 @@ test "stamps and best times stay, and their walks stay forgotten until they're p
   for _ in 0..2 {
     expect listed(tab).is_empty()
     expect tab.texts(css(".stamp.won, .best")) == ["Stroll", "best 7.266 s"]
-    reload(tab)
+    reload_and_wait(tab)
   }
 
   expect tried(tab) == "Not tried yet." and listed(open_page()).is_empty()
@@ -169,7 +161,7 @@ test "stamps and best times stay, and their walks stay forgotten until they're p
   expect listed(tab) == ["18.0 / 12.0 / 1.8", "18.0 / 12.0 / 1.2"] and tab.count(css(".prize")) == 0
 
   forget(tab)
-  reload(tab)
+  reload_and_wait(tab)
   expect listed(tab).is_empty() and tab.texts(css(".best")) == ["best 7.266 s"]
 }
 
@@ -231,7 +223,7 @@ test "two tabs that are asking at once each forget their own, while a third ente
   wait(3s)
   first.click("Forget")
   for tab in [first, second, third] {
-    reload(tab)
+    reload_and_wait(tab)
     expect listed(tab) == ["18.0 / 12.0 / 1.5"] and tab.has_text(css(".goal"), "best 5.990 s")
   }
 }
@@ -309,11 +301,11 @@ test "if the browser's storage is full, failures can be forgotten, and no best t
   tab.set_storage_full(true)
   narrow_to(tab, "Limp")
   forget(tab)
-  reload(tab)
+  reload_and_wait(tab)
   expect listed(tab) == ["18.0 / 12.0 / 1.2", "18.0 / 12.0 / 1.9", "10.0 / 6.0 / 0.4"]
 
   forget(tab)
   expect becomes_true(1s, () => tab.has_text(css("body"), "couldn't be saved"))
-  reload(tab)
+  reload_and_wait(tab)
   expect tab.texts(css(".best")) == ["best 7.480 s", "best 5.990 s"]
 }

@@ -1,7 +1,7 @@
 import test_tabs { css, wait }
 import ../helpers {
-  choose_street, dials, narrow_to, nose_dives, open_page, open_with_tries, play, play_through, rows,
-  score, seven_tries, tried,
+  choose_street, dials, listed, narrow_to, nose_dives, open_page, open_with_tries, play,
+  play_through, rows, score, seven_tries, tried,
 }
 
 with test_tabs
@@ -43,10 +43,9 @@ test "the list has arrivals quickest first, and then failures furthest first" {
 test "it can be narrowed to any one gait, failures included" {
   tab = open_with_tries(seven_tries)
   narrow_to(tab, "Stroll")
-  expect tab.texts(css(".entries button")) == ["18.0 / 12.0 / 1.2", "18.0 / 12.0 / 1.9"]
+  expect listed(tab) == ["18.0 / 12.0 / 1.2", "18.0 / 12.0 / 1.9"]
   narrow_to(tab, "Limp")
-  expect tab.texts(css(".entries button"))
-    == ["22.5 / 12.0 / 0.4", "22.5 / 12.0 / 1.4", "22.5 / 12.0 / 1.6"]
+  expect listed(tab) == ["22.5 / 12.0 / 0.4", "22.5 / 12.0 / 1.4", "22.5 / 12.0 / 1.6"]
   narrow_to(tab, "Stagger")
   expect rows(tab).is_empty() and tab.has_text(css(".entries"), "No staggers yet. Play a walk")
   narrow_to(tab, "All")

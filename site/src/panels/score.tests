@@ -1,23 +1,21 @@
 import test_tabs { BrowserTab, css }
-import ../helpers { ending, play_through, score }
+import ../helpers { ending, play_through, score, stamps_won }
 
 with test_tabs
-
-fn stamps(tab: BrowserTab) -> List<Text> { tab.texts(css(".stamp.won")) }
 
 fn caption(tab: BrowserTab) -> List<Text> { tab.texts(css(".rhythm strong")) }
 
 // They land at 1.480 s, after a right.
 test "a jump on both boots isn't walking, and wins no stamp" {
   tab = play_through("loofah", 155, 195, 30)
-  expect score(tab)[..2] == ["10", "Stagger"] and stamps(tab).is_empty()
+  expect score(tab)[..2] == ["10", "Stagger"] and stamps_won(tab).is_empty()
   expect ending(tab)[..2] == ["It staggered to the sea!", "That took 10 steps and 4.8 seconds."]
 }
 
 // They land at 2.664 s.
 test "a jump after a left isn't walking either" {
   tab = play_through("steam", 140, 150, 26)
-  expect score(tab)[..2] == ["11", "Stagger"] and stamps(tab).is_empty()
+  expect score(tab)[..2] == ["11", "Stagger"] and stamps_won(tab).is_empty()
   expect ending(tab)[0] == "It staggered to the sea!"
 }
 
@@ -52,7 +50,7 @@ test "landings 2 ms apart are separate" {
 test "at the sea the score names the whole walk, and before that the last four landings" {
   tab = play_through("lather", 185, 130, 30)
   expect score(tab)[..2] == ["13", "Gallop"] and tab.texts(css(".score .gait-gallop")) == ["Gallop"]
-  expect ending(tab)[0] == "It galloped to the sea!" and stamps(tab) == ["Gallop"]
+  expect ending(tab)[0] == "It galloped to the sea!" and stamps_won(tab) == ["Gallop"]
   expect caption(tab) == ["Stroll."]
   for (time, named) in [(5900, "Stroll"), (6000, "Stroll"), (6020, "Gallop")] {
     tab.type("Rewind", "{time}")
@@ -63,17 +61,17 @@ test "at the sea the score names the whole walk, and before that the last four l
 test "a stagger that ends in a gallop is scored as a stagger" {
   tab = play_through("lather", 100, 135, 8)
   expect score(tab)[..2] == ["16", "Stagger"] and caption(tab) == ["Gallop."]
-  expect ending(tab)[0] == "It staggered to the sea!" and stamps(tab).is_empty()
+  expect ending(tab)[0] == "It staggered to the sea!" and stamps_won(tab).is_empty()
 }
 
 test "a stroll all the way is scored as a stroll" {
   tab = play_through("lather", 180, 120, 12)
-  expect score(tab)[..2] == ["15", "Stroll"] and stamps(tab) == ["Stroll"]
+  expect score(tab)[..2] == ["15", "Stroll"] and stamps_won(tab) == ["Stroll"]
 }
 
 // They land at 0.744 s, the left in front.
 test "a tub can walk on from a jump, and win a stamp" {
   tab = play_through("lather", 235, 130, 20)
   expect ending(tab)[..2] == ["It strolled to the sea!", "That took 12 steps and 7.7 seconds."]
-  expect stamps(tab) == ["Stroll"]
+  expect stamps_won(tab) == ["Stroll"]
 }

@@ -1,16 +1,16 @@
 import test_tabs { BrowserTab, css, wait }
-import ../helpers { choose_street, dials, ending, open_page, play_through, score, set_dials }
+import ../helpers {
+  choose_street, dials, ending, open_page, play_through, score, set_dials, stamps_won,
+}
 import ../rules/streets { Place }
 
 with test_tabs
-
-fn won(tab: BrowserTab) -> List<Text> { tab.texts(css(".stamp.won")) }
 
 test "reaching the sea wins a stamp once, which outlasts a reload" {
   tab = open_page()
   tab.click("Let go")
   wait(7s)
-  expect won(tab).is_empty() and ending(tab).is_empty()
+  expect stamps_won(tab).is_empty() and ending(tab).is_empty()
   wait(2s)
   expect ending(tab) == [
     "It strolled to the sea!",
@@ -23,7 +23,7 @@ test "reaching the sea wins a stamp once, which outlasts a reload" {
   wait(9s)
   expect ending(tab).size == 3 and not ending(tab).has("New stamp! That's 1 of 18.")
   tab.reload()
-  expect won(tab) == ["Stroll"] and tab.count(css(".pips .won")) == 1
+  expect stamps_won(tab) == ["Stroll"] and tab.count(css(".pips .won")) == 1
 }
 
 test "the next street starts afresh, and a drain there wins nothing" {
@@ -34,7 +34,7 @@ test "the next street starts afresh, and a drain there wins nothing" {
   expect score(tab) == ["0", "—", "0.0 m"] and ending(tab).is_empty()
   tab.click("Let go")
   wait(9s)
-  expect ending(tab)[0] == "Down the drain." and won(tab).is_empty()
+  expect ending(tab)[0] == "Down the drain." and stamps_won(tab).is_empty()
 }
 
 test "leaving a street halfway down wins nothing on either" {
@@ -52,7 +52,7 @@ test "a stamp is won at the line, so leaving before the splash doesn't lose it" 
   tab.click("Let go")
   wait(7800ms)
   tab.click("Carry it back")
-  expect won(tab) == ["Stroll"]
+  expect stamps_won(tab) == ["Stroll"]
 }
 
 test "a stamp plays its walk again" {
@@ -76,10 +76,10 @@ test "a stamp goes to the street that was walked, and to no other" {
   tab = play_through("steam", 215, 65, 19)
   expect ending(tab)[2..]
     == ["New stamp! That's 1 of 18.", "Can you make it limp? Try long strides."]
-  expect won(tab) == ["Stroll"]
+  expect stamps_won(tab) == ["Stroll"]
   expect tallies(tab) == [0, 0, 0, 1, 0, 0].map(count => some("{count} of 3 stamps"))
   choose_street(tab, "Lather Lane")
-  expect won(tab).is_empty()
+  expect stamps_won(tab).is_empty()
 }
 
 test "a stamp on a later street plays its own walk again" {
@@ -93,7 +93,7 @@ test "a stamp on a later street plays its own walk again" {
 
 test "a stagger to the sea is told why it has no stamp" {
   tab = play_through("lather", 190, 165, 6)
-  expect ending(tab)[0] == "It staggered to the sea!" and won(tab).is_empty()
+  expect ending(tab)[0] == "It staggered to the sea!" and stamps_won(tab).is_empty()
   expect ending(tab)[2] == "No gait lasted for most of the way, so there's no stamp."
 }
 
@@ -104,7 +104,7 @@ test "two tabs that win at once keep both stamps" {
   first.click("Let go")
   second.click("Let go")
   wait(11s)
-  expect won(first) == ["Stroll", "Limp"] and won(second) == ["Stroll", "Limp"]
+  expect stamps_won(first) == ["Stroll", "Limp"] and stamps_won(second) == ["Stroll", "Limp"]
 }
 
 // This walk has a jump in it.
@@ -115,14 +115,14 @@ test "a stamp stays, even if its walk wouldn't win it today" {
   tab.reload()
   tab.click("Watch your gallop again")
   wait(7s)
-  expect ending(tab)[0] == "It staggered to the sea!" and won(tab) == ["Gallop"]
+  expect ending(tab)[0] == "It staggered to the sea!" and stamps_won(tab) == ["Gallop"]
 }
 
 test "a damaged album starts empty" {
   tab = open_page()
   tab.store(:local, "album", `{"stamps":[{"place":"atlantis"}]}`)
   tab.reload()
-  expect won(tab).is_empty() and tab.is_visible("Let go")
+  expect stamps_won(tab).is_empty() and tab.is_visible("Let go")
 }
 
 test "an unreadable stamp costs only itself, before and after the next win" {
@@ -131,7 +131,7 @@ test "an unreadable stamp costs only itself, before and after the next win" {
   gallop = `{"place":"steam","gait":"gallop","setup":{"angle":175,"stiffness":160,"shove":30}}`
   tab.store(:local, "album", `{"stamps":[` + limp + `,{"place":"atlantis"},` + gallop + "]}")
   tab.reload()
-  expect won(tab) == ["Limp"]
+  expect stamps_won(tab) == ["Limp"]
   expect tallies(tab) == [1, 0, 0, 1, 0, 0].map(count => some("{count} of 3 stamps"))
 
   tab.click("Fast forward")
@@ -139,9 +139,9 @@ test "an unreadable stamp costs only itself, before and after the next win" {
   wait(4s)
   expect ending(tab)[2] == "New stamp! That's 3 of 18."
   tab.reload()
-  expect won(tab) == ["Stroll", "Limp"]
+  expect stamps_won(tab) == ["Stroll", "Limp"]
   choose_street(tab, "Steam Hill")
-  expect won(tab) == ["Gallop"]
+  expect stamps_won(tab) == ["Gallop"]
 }
 
 test "pointing at a missing stamp gives a hint" {
