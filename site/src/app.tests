@@ -1,5 +1,7 @@
 import test_tabs { BrowserTab, becomes_true, css, open_blank_tab, role, wait }
-import ./helpers { dials, ending, open_on_phone, open_page, play, play_through, score, set_dials }
+import ./helpers {
+  dials, ending, open_and_play_to_end, open_on_phone, open_page, play_to_card, score, set_dials,
+}
 
 with test_tabs
 
@@ -61,7 +63,7 @@ test "on a phone it all fits, and the ending doesn't move the dials" {
 }
 
 test "on a phone the score can still be read once a boot has gone down a drain" {
-  tab = play_through("loofah", 180, 120, 12)
+  tab = open_and_play_to_end("loofah", 180, 120, 12)
   tab.resize(360, 740)
   expect not tab.bounding_box(css(".ending")).overlaps(tab.bounding_box(css(".score")))
 }
@@ -69,7 +71,7 @@ test "on a phone the score can still be read once a boot has gone down a drain" 
 // A stagger to the sea has the wordiest card.
 test "no card or panel covers another, in a window of any size" {
   set_time_limit(120s)
-  tab = play_through("lather", 190, 165, 6)
+  tab = open_and_play_to_end("lather", 190, 165, 6)
   for width in [320, 390, 699, 700, 999, 1000, 1180, 1279, 1280, 1920] {
     for height in [360, 1080] {
       tab.resize(width, height)
@@ -83,7 +85,7 @@ test "no card or panel covers another, in a window of any size" {
 // A second try at this short walk puts every kind of mark on the map.
 test "the Tab key shows every tip that the pointer can" {
   set_time_limit(120s)
-  tab = play_through("lather", 225, 190, 14)
+  tab = open_and_play_to_end("lather", 225, 190, 14)
   tab.click("Carry it back")
   tab.click("Let go")
   wait(2s)
@@ -154,7 +156,7 @@ test "a swipe that scrolls changes nothing, whatever it starts on" {
   var changed = List<Text>()
   for slider in ["Leg angle", "Spring stiffness", "Shove", "Rewind"] {
     tab = open_on_phone()
-    play(tab, 100, 60, 4)
+    play_to_card(tab, 100, 60, 4)
     wait(1s)
     if not swipes_only_scroll(tab, slider, 100.0, 12.0) { changed.push(slider) }
     tab.close()

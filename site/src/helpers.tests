@@ -8,15 +8,6 @@ pub fn open_page(address: Str = "/") -> BrowserTab {
   tab
 }
 
-// Plays a walk of up to eight seconds to its end.
-pub fn play_through(street: Str, angle: Int, stiffness: Int, shove: Int) -> BrowserTab {
-  tab = open_page("/?street={street}&angle={angle}&stiffness={stiffness}&shove={shove}")
-  tab.click("Fast forward")
-  tab.click("Let go")
-  wait(4s)
-  tab
-}
-
 pub fn set_dials(tab: BrowserTab, angle: Int, stiffness: Int, shove: Int) {
   tab.type("Leg angle", "{angle}")
   tab.type("Spring stiffness", "{stiffness}")
@@ -34,12 +25,23 @@ pub fn choose_street(tab: BrowserTab, title: Str) { tab.click(css(".street-name"
 
 pub fn ending(tab: BrowserTab) -> List<Text> { tab.texts(css(".ending h2, .ending p")) }
 
-// Plays a walk until its card is up.
-pub fn play(tab: BrowserTab, angle: Int, stiffness: Int, shove: Int) {
-  set_dials(tab, angle, stiffness, shove)
+fn play_fast_until(tab: BrowserTab, is_done: fn() -> Bool) {
   tab.click("Fast forward")
   tab.click(css(".go"))
-  expect becomes_true(8s, () => tab.count(css(".ending")) == 1)
+  expect becomes_true(8s, is_done)
+}
+
+// Plays a walk until its card is up, when the tub is still tumbling.
+pub fn play_to_card(tab: BrowserTab, angle: Int, stiffness: Int, shove: Int) {
+  set_dials(tab, angle, stiffness, shove)
+  play_fast_until(tab, () => tab.count(css(".ending")) == 1)
+}
+
+// Opens a link to a walk, and plays it until the tumble is over and playing stops by itself.
+pub fn open_and_play_to_end(street: Str, angle: Int, stiffness: Int, shove: Int) -> BrowserTab {
+  tab = open_page("/?street={street}&angle={angle}&stiffness={stiffness}&shove={shove}")
+  play_fast_until(tab, () => tab.is_visible("Play"))
+  tab
 }
 
 // The line by the dials.

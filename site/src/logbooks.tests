@@ -1,7 +1,7 @@
 import test_tabs { BrowserTab, becomes_true, css, wait }
 import ./helpers {
-  choose_street, listed, nose_dives, old_album, open_page, open_with_tries, play, reload_and_wait,
-  rows, set_dials, stamps_won, tried,
+  choose_street, listed, nose_dives, old_album, open_page, open_with_tries, play_to_card,
+  reload_and_wait, rows, set_dials, stamps_won, tried,
 }
 
 with test_tabs
@@ -15,7 +15,7 @@ test "the line by the dials says how a setting ended, once it has been played to
   tab.click("Carry it back")
   expect tried(tab) == "Not tried yet."
 
-  play(tab, 180, 120, 12)
+  play_to_card(tab, 180, 120, 12)
   expect tried(tab) == ""
   tab.click("Carry it back")
   expect tried(tab) == "Reached the sea in 7.480 s."
@@ -72,9 +72,9 @@ test "stamps' walks are entered in the order won, each on its own street" {
 test "two tabs keep each other's entries, and an unreadable one costs only itself" {
   set_time_limit(120s)
   (first, second) = (open_page(), open_page())
-  play(first, 180, 120, 12)
-  play(second, 180, 120, 19)
-  play(first, 100, 60, 4)
+  play_to_card(first, 180, 120, 12)
+  play_to_card(second, 180, 120, 19)
+  play_to_card(first, 100, 60, 4)
   for tab in [first, second] {
     expect rows(tab) == [stroll, drain, nose]
     tab.reload()
@@ -90,7 +90,7 @@ test "two tabs keep each other's entries, and an unreadable one costs only itsel
     expect rows(first) == [stroll, nose] and stamps_won(first) == ["Stroll"]
   }
 
-  play(first, 180, 120, 19)
+  play_to_card(first, 180, 120, 19)
   first.reload()
   expect rows(first) == [stroll, drain, nose]
 }
@@ -110,13 +110,13 @@ test "a street keeps 200 entries, and a stamp's walk and a best time are never p
   tab = open_with_tries([(180, 120, 12), (180, 120, 15), (180, 120, 18)] + nose_dives(196))
 
   // The first of those wins its stamp here.
-  play(tab, 180, 120, 12)
-  play(tab, 100, 90, 12)
+  play_to_card(tab, 180, 120, 12)
+  play_to_card(tab, 100, 90, 12)
   expect entry_count(tab) == 200 and line_for(tab, 180, 120, 15).starts_with("Reached the sea")
-  play(tab, 100, 90, 13)
+  play_to_card(tab, 100, 90, 13)
   expect line_for(tab, 180, 120, 15) == "Not tried yet."
   expect line_for(tab, 100, 60, 2).starts_with("Fell on its nose")
-  play(tab, 100, 90, 14)
+  play_to_card(tab, 100, 90, 14)
   expect line_for(tab, 100, 60, 2) == "Not tried yet."
   expect tab.stored_file("logbook/lather-100-60-2") is none
 
@@ -129,7 +129,7 @@ test "a street keeps 200 entries, and a stamp's walk and a best time are never p
 test "a walk can win a stamp, beat a best time and push that time's entry out, all at once" {
   set_time_limit(120s)
   tab = open_with_tries([(180, 120, 15)] + nose_dives(199))
-  play(tab, 180, 120, 18)
+  play_to_card(tab, 180, 120, 18)
   expect tab.texts(css(".prize")) == ["New stamp! That's 1 of 18.", "New best stroll, by 0.112 s!"]
   expect entry_count(tab) == 200 and line_for(tab, 180, 120, 15) == "Not tried yet."
   expect line_for(tab, 100, 60, 2).starts_with("Fell on its nose")
@@ -140,7 +140,7 @@ test "a setting that was pushed out, but is still saved, is entered afresh as th
   set_time_limit(120s)
   tab = open_with_tries(nose_dives(201))
   expect line_for(tab, 100, 60, 2) == "Not tried yet."
-  play(tab, 100, 60, 2)
+  play_to_card(tab, 100, 60, 2)
   expect [3, 2].map(shove => line_for(tab, 100, 60, shove) == "Not tried yet.") == [true, false]
   expect entry_count(tab) == 200 and tab.stored_file("logbook/lather-100-60-3") is none
 }
@@ -180,8 +180,8 @@ test "a full logbook opens without holding up the page, and says nothing until i
 test "if the browser's storage is full, the logbook still lasts until the page is closed" {
   tab = open_page()
   tab.set_storage_full(true)
-  play(tab, 100, 60, 4)
-  play(tab, 180, 120, 19)
+  play_to_card(tab, 100, 60, 4)
+  play_to_card(tab, 180, 120, 19)
   expect rows(tab) == [drain, nose]
 }
 
@@ -197,7 +197,7 @@ test "a forgotten stamp's walk isn't entered as the page opens, even if its reco
     expect tab.texts(css(".best")) == if record == whole { ["best 7.480 s"] } else { [] }
   }
 
-  play(tab, 180, 120, 12)
+  play_to_card(tab, 180, 120, 12)
   tab.reload()
   expect rows(tab)[0] == stroll
 }

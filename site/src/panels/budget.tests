@@ -1,5 +1,5 @@
 import test_tabs { BrowserTab, css, wait }
-import ../helpers { open_page, play_through, set_dials }
+import ../helpers { open_and_play_to_end, open_page, set_dials }
 import ../rules/setup { Setup }
 import ../rules/streets { Place }
 import ../rules/walk { Walk }
@@ -67,7 +67,7 @@ test "what it has is its motion and its springs together" {
 }
 
 test "on the way down, it has been given just its shove and its drop so far" {
-  tab = play_through("lather", 155, 115, 23)
+  tab = open_and_play_to_end("lather", 155, 115, 23)
   walk = Walk(Place.lather.street(), Setup { angle: 155, stiffness: 115, shove: 23 })
   for time in [200, 1500, 4000] {
     tab.type("Rewind", "{time}")

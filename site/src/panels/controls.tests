@@ -1,5 +1,5 @@
 import test_tabs { BrowserTab, css, wait }
-import ../helpers { dials, ending, open_on_phone, play, score, swipe }
+import ../helpers { dials, ending, open_on_phone, play_to_card, score, swipe }
 
 with test_tabs
 
@@ -64,7 +64,7 @@ test "a second finger that lands on a slider during a scroll doesn't turn it" {
 
 test "a finger can rewind a walk by dragging sideways" {
   tab = open_on_phone()
-  play(tab, 100, 60, 4)
+  play_to_card(tab, 100, 60, 4)
   swipe(tab, "Rewind", 0.5, -120.0, 0.0)
   expect score(tab) == ["0", "—", "0.0 m"] and tab.is_visible("Go again")
 }

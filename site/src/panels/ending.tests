@@ -1,8 +1,8 @@
 import json
 import test_tabs { BrowserTab, becomes_true, css, wait }
 import ../helpers {
-  choose_street, dials, ending, listed, old_album, open_page, open_with_tries, play, play_through,
-  reload_and_wait, rows, score,
+  choose_street, dials, ending, listed, old_album, open_and_play_to_end, open_page, open_with_tries,
+  play_to_card, reload_and_wait, rows, score,
 }
 import ../rules/gait { Gait }
 import ../rules/streets { Place }
@@ -10,7 +10,7 @@ import ../rules/streets { Place }
 with test_tabs
 
 test "a tub that falls and slides into the sea is told that it doesn't count" {
-  tab = play_through("last_drop", 110, 140, 19)
+  tab = open_and_play_to_end("last_drop", 110, 140, 19)
   expect ending(tab) == [
     "It fell on its nose.",
     "After 22 steps, its front leg couldn't hold it up.",
@@ -22,26 +22,25 @@ test "a tub that falls and slides into the sea is told that it doesn't count" {
 }
 
 test "a fall on the nose blames the front leg only if its boot was down ahead of the hip" {
-  expect ending(play_through("steam", 265, 60, 3)) == [
+  expect ending(open_and_play_to_end("steam", 265, 60, 3)) == [
     "It fell on its nose.",
     "After 2 steps, its front leg couldn't hold it up.",
     "Try a wider leg angle, or stiffer springs.",
   ]
 
-  expect ending(play_through("lather", 270, 65, 25))[1]
+  expect ending(open_and_play_to_end("lather", 270, 65, 25))[1]
     == "After 6 steps, its front leg couldn't hold it up."
-  expect ending(play_through("lather", 100, 60, 4))[1]
+  expect ending(open_and_play_to_end("lather", 100, 60, 4))[1]
     == "After 1 step, no leg got out in front in time."
 }
 
 test "so it does if that boot landed only 20 ms before the fall" {
-  expect ending(play_through("loofah", 115, 130, 23))[1..3]
+  expect ending(open_and_play_to_end("loofah", 115, 130, 23))[1..3]
     == ["After 17 steps, its front leg couldn't hold it up.", "Sliding into the sea doesn't count."]
 }
 
 test "the card of one that stays ashore says nothing of sliding" {
-  tab = play_through("last_drop", 210, 90, 16)
-  wait(1s)
+  tab = open_and_play_to_end("last_drop", 210, 90, 16)
   expect ending(tab).size == 3 and ending(tab)[0] == "It tripped on the curb."
   expect ending(tab)[1].starts_with("The right boot landed at 14.8 m.")
   expect ending(tab)[2] == "A small turn of any dial moves every footprint."
@@ -49,7 +48,7 @@ test "the card of one that stays ashore says nothing of sliding" {
 
 test "a backward fall blames the front leg, even if both boots have left the street" {
   tab = open_page()
-  play(tab, 260, 205, 9)
+  play_to_card(tab, 260, 205, 9)
   expect ending(tab) == [
     "It toppled backward.",
     "After 5 steps, it couldn't get over its own front leg.",
@@ -63,7 +62,7 @@ test "the card of a street's third stamp has no advice, and leads on to the next
   set_time_limit(120s)
   tab = open_page()
   for (angle, stiffness, shove) in [(180, 120, 12), (225, 120, 8), (180, 120, 29)] {
-    play(tab, angle, stiffness, shove)
+    play_to_card(tab, angle, stiffness, shove)
   }
 
   expect ending(tab) == [
@@ -98,7 +97,7 @@ test "the card of the last stamp in town sends the player to have a bath" {
   tab = open_page("/?street=last_drop")
   tab.store(:local, "album", album_without((:last_drop, :gallop)))
   tab.reload()
-  play(tab, 120, 160, 24)
+  play_to_card(tab, 120, 160, 24)
   expect ending(tab) == [
     "It galloped to the sea!",
     "That took 20 steps and 5.7 seconds.",
@@ -121,14 +120,14 @@ test "a card speaks of a new best, but not for a first arrival, a tie, a repeat 
   tab = open_page()
   expect bests(tab) == ["", "", ""]
   for _ in 0..2 {
-    play(tab, 180, 120, 12)
+    play_to_card(tab, 180, 120, 12)
     expect news(tab).is_empty() and bests(tab) == ["best 7.480 s", "", ""]
   }
 
-  play(tab, 180, 120, 18)
+  play_to_card(tab, 180, 120, 18)
   expect news(tab) == ["New best stroll, by 0.214 s!"]
   for (angle, stiffness, shove) in [(180, 120, 18), (165, 125, 14), (180, 120, 18), (100, 140, 4)] {
-    play(tab, angle, stiffness, shove)
+    play_to_card(tab, angle, stiffness, shove)
     expect news(tab).is_empty()
   }
 
@@ -148,7 +147,7 @@ test "a card speaks of a new best, but not for a first arrival, a tie, a repeat 
 test "a new best comes back with its card after a rewind, but not after going again" {
   set_time_limit(120s)
   tab = open_page()
-  for shove in [12, 18] { play(tab, 180, 120, shove) }
+  for shove in [12, 18] { play_to_card(tab, 180, 120, shove) }
   expect news(tab) == ["New best stroll, by 0.214 s!"]
   tab.type("Rewind", "3000")
   expect ending(tab).is_empty()
@@ -165,21 +164,21 @@ test "a stamp whose walk now fails has no best time, until that gait arrives" {
   tab.store(:local, "album", old_album)
   tab.reload()
   expect bests(tab) == ["best 7.480 s", "", ""]
-  play(tab, 225, 120, 8)
+  play_to_card(tab, 225, 120, 8)
   expect bests(tab)[1] == "best 8.400 s" and tab.count(css(".prize")) == 0
-  play(tab, 225, 120, 13)
+  play_to_card(tab, 225, 120, 13)
   expect news(tab) == ["New best limp, by 0.162 s!"] and bests(tab)[1] == "best 8.238 s"
 }
 
 test "a gallop that slides into the sea is no best time" {
-  expect bests(play_through("last_drop", 110, 140, 19)) == ["", "", ""]
+  expect bests(open_and_play_to_end("last_drop", 110, 140, 19)) == ["", "", ""]
 }
 
 test "on a phone, the first best time doesn't move the dials" {
   tab = open_page()
   tab.resize(360, 900)
   before = tab.bounding_box("Shove")
-  play(tab, 180, 120, 29)
+  play_to_card(tab, 180, 120, 29)
   expect bests(tab) == ["", "", "best 5.990 s"] and tab.bounding_box("Shove") == before
 }
 
@@ -195,9 +194,9 @@ fn has_brass(tab: BrowserTab, y: F64) -> Bool {
 test "on a phone, an arrival's card ends above the floating tub" {
   set_time_limit(120s)
   tab = open_with_tries([(180, 120, 12)])
-  play(tab, 225, 120, 8)
+  play_to_card(tab, 225, 120, 8)
   for (angle, stiffness, shove) in [(180, 120, 18), (190, 165, 6)] {
-    play(tab, angle, stiffness, shove)
+    play_to_card(tab, angle, stiffness, shove)
     wait(1s)
     expect ending(tab).size == (if shove == 18 { 5 } else { 4 })
     for width in [699, 430, 390, 360] {

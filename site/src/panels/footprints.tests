@@ -1,5 +1,5 @@
-import test_tabs { BrowserTab, becomes_true, css, role, wait }
-import ../helpers { choose_street, open_page, play_through, score, set_dials }
+import test_tabs { BrowserTab, css, role, wait }
+import ../helpers { choose_street, open_and_play_to_end, open_page, score, set_dials, stamps_won }
 
 with test_tabs
 
@@ -39,7 +39,7 @@ test "the map marks where it went wrong, and keeps that for the next try on the 
 }
 
 test "a double click on Let go leaves the last try's footprints" {
-  tab = play_through("lather", 180, 120, 12)
+  tab = open_and_play_to_end("lather", 180, 120, 12)
   tab.type("Shove", "13")
   tab.click("Let go")
   wait(100ms)
@@ -62,7 +62,7 @@ type Stage = starting | paused | ended | rewound
 
 test "starting the same walk again, in any way and at any moment, is no new try" {
   set_time_limit(120s)
-  tab = play_through("lather", 180, 120, 12)
+  tab = open_and_play_to_end("lather", 180, 120, 12)
   set_dials(tab, 100, 60, 4)
   tab.click("Let go")
   wait(2s)
@@ -107,7 +107,7 @@ test "a hop leaves a print, but isn't counted as a step" {
 }
 
 test "both prints of a jump, and the next one, are drawn hollow" {
-  tab = play_through("loofah", 155, 195, 30)
+  tab = open_and_play_to_end("loofah", 155, 195, 30)
   expect tab.count(css(".now .print")) == 14
   expect places(tab, ".now .hop", 14.0).sorted() == ["4.0", "4.5", "5.8"]
 }
@@ -124,19 +124,19 @@ fn hollow_tips(tab: BrowserTab) -> List<Text> {
 }
 
 test "the prints of a jump, and the next one, say that they're that" {
-  tab = play_through("steam", 140, 150, 26)
+  tab = open_and_play_to_end("steam", 140, 150, 26)
   [left, right, next] = hollow_tips(tab) else panic("there aren't three")
   expect left == "left at 7.57 m, a jump and not a step"
   expect right == "right at 8.24 m, a jump and not a step"
   expect next.ends_with(" m, after a jump and not a step")
   expect tab.texts(css(".footprints .key .hollow")) == ["not a step"]
 
-  expect hollow_tips(play_through("loofah", 155, 195, 30))[2]
+  expect hollow_tips(open_and_play_to_end("loofah", 155, 195, 30))[2]
     == "right at 5.82 m, after a jump and not a step"
 }
 
 test "a second jump running is a jump, and a later hop is a hop" {
-  expect hollow_tips(play_through("lather", 225, 190, 14)) == [
+  expect hollow_tips(open_and_play_to_end("lather", 225, 190, 14)) == [
     "left at 1.69 m, a jump and not a step",
     "right at 1.08 m, a jump and not a step",
     "left at 1.99 m, a jump and not a step",
@@ -147,14 +147,14 @@ test "a second jump running is a jump, and a later hop is a hop" {
 }
 
 test "a boot that lands as the other is caught has jumped" {
-  expect tips(play_through("tepid", 160, 175, 27), ".now")
+  expect tips(open_and_play_to_end("tepid", 160, 175, 27), ".now")
     .reversed()[1]
     .ends_with(" m, a jump and not a step")
 }
 
 test "a walk with no jump still has its hops" {
-  tab = play_through("lather", 145, 215, 14)
-  expect becomes_true(3s, () => tab.count(css(".stamp.won")) == 1)
+  tab = open_and_play_to_end("lather", 145, 215, 14)
+  expect stamps_won(tab).size == 1
   expect hollow_tips(tab).has("right at 7.04 m, a hop and not a step")
 }
 
@@ -166,7 +166,7 @@ test "the map has each crossing, with a curb on both sides" {
 }
 
 test "the keyboard can find out just where a boot landed" {
-  tab = play_through("lather", 180, 120, 12)
+  tab = open_and_play_to_end("lather", 180, 120, 12)
   tab.focus("Fast forward")
 
   // That passes the stroll's label and three prints.

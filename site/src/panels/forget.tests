@@ -1,6 +1,6 @@
 import test_tabs { BrowserTab, becomes_true, css, wait }
 import ../helpers {
-  choose_street, dials, listed, narrow_to, nose_dives, open_page, open_with_tries, play,
+  choose_street, dials, listed, narrow_to, nose_dives, open_page, open_with_tries, play_to_card,
   reload_and_wait, score, set_dials, seven_tries, tried,
 }
 
@@ -20,7 +20,7 @@ fn forget(tab: BrowserTab) {
 test "it asks first, and forgetting leaves the dials and the footprints" {
   tab = open_page()
   expect tab.is_disabled("Forget these")
-  play(tab, 100, 60, 4)
+  play_to_card(tab, 100, 60, 4)
   tab.click("Carry it back")
   prints = tab.count(css(".last .print"))
   expect ask(tab) == "Forget 1 entry on Lather Lane?"
@@ -41,7 +41,7 @@ test "it asks first, and forgetting leaves the dials and the footprints" {
 test "a narrowed list forgets just its own gait, and stays narrowed" {
   set_time_limit(120s)
   tab = open_page()
-  for (angle, stiffness, shove) in seven_tries { play(tab, angle, stiffness, shove) }
+  for (angle, stiffness, shove) in seven_tries { play_to_card(tab, angle, stiffness, shove) }
   narrow_to(tab, "Stagger")
   expect tab.is_disabled("Forget these")
   narrow_to(tab, "Limp")
@@ -61,7 +61,7 @@ test "sweeping out the staggers takes one that arrived, and leaves a walk with n
   set_time_limit(120s)
   tab = open_page()
   for (angle, stiffness, shove) in [(100, 140, 4), (200, 180, 15), (100, 60, 4)] {
-    play(tab, angle, stiffness, shove)
+    play_to_card(tab, angle, stiffness, shove)
   }
 
   narrow_to(tab, "Stagger")
@@ -74,10 +74,10 @@ test "sweeping out the staggers takes one that arrived, and leaves a walk with n
 test "a forgotten setting is entered afresh, as the newest" {
   set_time_limit(120s)
   tab = open_page()
-  for shove in [14, 16] { play(tab, 225, 120, shove) }
+  for shove in [14, 16] { play_to_card(tab, 225, 120, shove) }
   expect listed(tab) == ["22.5 / 12.0 / 1.4", "22.5 / 12.0 / 1.6"]
   forget(tab)
-  for shove in [16, 14] { play(tab, 225, 120, shove) }
+  for shove in [16, 14] { play_to_card(tab, 225, 120, shove) }
   for _ in 0..2 {
     expect listed(tab) == ["22.5 / 12.0 / 1.6", "22.5 / 12.0 / 1.4"]
     reload_and_wait(tab)
@@ -87,10 +87,10 @@ test "a forgotten setting is entered afresh, as the newest" {
 test "other streets keep their entries" {
   set_time_limit(120s)
   tab = open_page("/?street=loofah")
-  play(tab, 180, 120, 12)
+  play_to_card(tab, 180, 120, 12)
   choose_street(tab, "Lather Lane")
-  play(tab, 180, 120, 19)
-  play(tab, 100, 60, 4)
+  play_to_card(tab, 180, 120, 19)
+  play_to_card(tab, 100, 60, 4)
   expect ask(tab) == "Forget 2 entries on Lather Lane?"
   tab.click("Forget")
   expect listed(tab).is_empty()
@@ -100,7 +100,7 @@ test "other streets keep their entries" {
 
 test "a walk that's entered while the question is up stays" {
   tab = open_page()
-  play(tab, 100, 60, 4)
+  play_to_card(tab, 100, 60, 4)
   set_dials(tab, 225, 120, 14)
   tab.click("Real speed")
   tab.click("Let go")
@@ -115,11 +115,11 @@ test "a walk that's entered while the question is up stays" {
 test "another tab doesn't bring back what's forgotten" {
   set_time_limit(120s)
   (first, second) = (open_page(), open_page())
-  play(first, 100, 60, 4)
-  play(first, 225, 120, 14)
+  play_to_card(first, 100, 60, 4)
+  play_to_card(first, 225, 120, 14)
   expect listed(second) == ["22.5 / 12.0 / 1.4", "10.0 / 6.0 / 0.4"]
   forget(first)
-  play(second, 180, 120, 19)
+  play_to_card(second, 180, 120, 19)
   for tab in [first, second] {
     expect listed(tab) == ["18.0 / 12.0 / 1.9"]
     reload_and_wait(tab)
@@ -142,7 +142,7 @@ test "a full logbook is forgotten whole, and one that was pushed out doesn't com
 test "stamps and best times stay, and their walks stay forgotten until they're played again" {
   set_time_limit(120s)
   tab = open_page()
-  for shove in [12, 15, 18] { play(tab, 180, 120, shove) }
+  for shove in [12, 15, 18] { play_to_card(tab, 180, 120, shove) }
   expect ask(tab) == "Forget 3 entries on Lather Lane?"
     and tab.is_visible("Your stamps and best times stay.")
   tab.click("Forget")
@@ -157,7 +157,7 @@ test "stamps and best times stay, and their walks stay forgotten until they're p
   tab.click("Watch your stroll again")
   wait(4s)
   expect listed(tab) == ["18.0 / 12.0 / 1.2"] and tab.texts(css(".best")) == ["best 7.266 s"]
-  play(tab, 180, 120, 18)
+  play_to_card(tab, 180, 120, 18)
   expect listed(tab) == ["18.0 / 12.0 / 1.8", "18.0 / 12.0 / 1.2"] and tab.count(css(".prize")) == 0
 
   forget(tab)
@@ -169,7 +169,7 @@ test "a forgotten best time can be beaten, and is then no longer saved" {
   tab = open_with_tries([(180, 120, 15)])
   forget(tab)
   expect tab.stored_file("logbook/forgotten-lather-180-120-15") is not none
-  play(tab, 180, 120, 18)
+  play_to_card(tab, 180, 120, 18)
   expect tab.has_text(css(".ending"), "New best stroll")
   forget(tab)
   expect tab.stored_file("logbook/forgotten-lather-180-120-15") is none
@@ -199,10 +199,10 @@ test "a walk goes on through forgetting and is entered at its ending, but not by
 test "a setting that another tab forgets and plays again while the question is up stays" {
   set_time_limit(120s)
   (first, second) = (open_page(), open_page())
-  play(first, 100, 60, 4)
+  play_to_card(first, 100, 60, 4)
   expect ask(first) == "Forget 1 entry on Lather Lane?"
   forget(second)
-  play(second, 100, 60, 4)
+  play_to_card(second, 100, 60, 4)
   first.click("Forget")
   for tab in [first, second] { expect listed(tab) == ["10.0 / 6.0 / 0.4"] }
 }
@@ -249,7 +249,7 @@ test "the button and its question work by keyboard, and the focus stays in the l
 
 test "the button and its question fit a phone" {
   tab = open_page("/?street=last_drop")
-  play(tab, 100, 60, 4)
+  play_to_card(tab, 100, 60, 4)
   tab.resize(360, 640)
   expect ask(tab) == "Forget 1 entry on Last Drop Street?"
   wait(1s)

@@ -1,7 +1,7 @@
 import test_tabs { css, wait }
 import ../helpers {
-  choose_street, dials, listed, narrow_to, nose_dives, open_page, open_with_tries, play,
-  play_through, rows, score, seven_tries, tried,
+  choose_street, dials, listed, narrow_to, nose_dives, open_and_play_to_end, open_page,
+  open_with_tries, play_to_card, rows, score, seven_tries, tried,
 }
 
 with test_tabs
@@ -17,7 +17,7 @@ test "the list is empty until a walk is played to its end, and has one entry for
   tab.click("Carry it back")
   expect rows(tab).is_empty() and tab.is_visible(how_to_start)
 
-  for _ in 0..2 { play(tab, 180, 120, 12) }
+  for _ in 0..2 { play_to_card(tab, 180, 120, 12) }
   expect rows(tab) == ["18.0 / 12.0 / 1.2 sea 15 Stroll 12.0 m 7.480 s"]
   choose_street(tab, "Loofah Crossing")
   expect rows(tab).is_empty() and tab.is_visible(how_to_start)
@@ -26,7 +26,7 @@ test "the list is empty until a walk is played to its end, and has one entry for
 test "the list has arrivals quickest first, and then failures furthest first" {
   set_time_limit(120s)
   tab = open_page()
-  for (angle, stiffness, shove) in seven_tries { play(tab, angle, stiffness, shove) }
+  for (angle, stiffness, shove) in seven_tries { play_to_card(tab, angle, stiffness, shove) }
   expect tab.texts(css(".entries thead th"))
     == ["Dials", "Ended", "Steps", "Gait", "Distance", "Time"]
   expect rows(tab) == [
@@ -56,7 +56,7 @@ test "a narrowed list stays so from street to street" {
   set_time_limit(120s)
   tab = open_page("/?street=loofah")
   for (angle, stiffness, shove) in [(115, 130, 23), (225, 120, 13), (180, 120, 12)] {
-    play(tab, angle, stiffness, shove)
+    play_to_card(tab, angle, stiffness, shove)
   }
 
   limp = "22.5 / 12.0 / 1.3 sea 17 Limp 14.0 m 9.594 s"
@@ -72,7 +72,7 @@ test "a narrowed list stays so from street to street" {
 }
 
 test "a tub that slides into the sea is entered as a failure, with the score at its fall" {
-  tab = play_through("last_drop", 110, 140, 19)
+  tab = open_and_play_to_end("last_drop", 110, 140, 19)
   expect rows(tab) == ["11.0 / 14.0 / 1.9 nose 22 Gallop 18.8 m"]
   expect score(tab) == ["22", "Gallop", "18.8 m"]
 }

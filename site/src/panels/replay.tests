@@ -1,5 +1,5 @@
 import test_tabs { BrowserTab, becomes_true, css, wait }
-import ../helpers { ending, open_page, play_through, score, set_dials }
+import ../helpers { ending, open_and_play_to_end, open_page, score, set_dials }
 import ../rules/setup { Setup }
 import ../rules/streets { Place }
 import ../rules/walk { Walk }
@@ -61,7 +61,7 @@ test "a try that was rewound still leaves its whole trail" {
 
 // It lasts 9.012 s with its tumble, which is between two of the slider's notches.
 test "a walk that was wound on to its end is replayed by Play" {
-  tab = play_through("lather", 185, 130, 30)
+  tab = open_and_play_to_end("lather", 185, 130, 30)
   tab.press_in("Rewind", "home")
   tab.press_in("Rewind", "end")
   tab.click("Play")

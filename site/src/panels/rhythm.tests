@@ -1,5 +1,5 @@
 import test_tabs { BrowserTab, css, wait }
-import ../helpers { open_page, play_through, set_dials }
+import ../helpers { open_and_play_to_end, open_page, set_dials }
 
 with test_tabs
 
@@ -38,6 +38,6 @@ test "a gallop shows its flights between the contacts" {
 
 // The walk ends at 3.836 s. Both boots land at 772 ms, and lift at 1040 and 870 ms.
 test "each boot of a jump has its bar" {
-  tab = play_through("lather", 225, 190, 14)
+  tab = open_and_play_to_end("lather", 225, 190, 14)
   expect bars(tab, ".chart .left")[1] == "8-10" and bars(tab, ".chart .right")[1] == "8-9"
 }

@@ -1,6 +1,6 @@
 import test_tabs { BrowserTab, css, wait }
 import ../helpers {
-  choose_street, dials, ending, open_page, play_through, score, set_dials, stamps_won,
+  choose_street, dials, ending, open_and_play_to_end, open_page, score, set_dials, stamps_won,
 }
 import ../rules/streets { Place }
 
@@ -73,7 +73,7 @@ fn tallies(tab: BrowserTab) -> List<Text?> {
 }
 
 test "a stamp goes to the street that was walked, and to no other" {
-  tab = play_through("steam", 215, 65, 19)
+  tab = open_and_play_to_end("steam", 215, 65, 19)
   expect ending(tab)[2..]
     == ["New stamp! That's 1 of 18.", "Can you make it limp? Try long strides."]
   expect stamps_won(tab) == ["Stroll"]
@@ -83,7 +83,7 @@ test "a stamp goes to the street that was walked, and to no other" {
 }
 
 test "a stamp on a later street plays its own walk again" {
-  tab = play_through("steam", 175, 160, 30)
+  tab = open_and_play_to_end("steam", 175, 160, 30)
   set_dials(tab, 270, 200, 4)
   tab.click("Watch your gallop again")
   wait(4s)
@@ -92,7 +92,7 @@ test "a stamp on a later street plays its own walk again" {
 }
 
 test "a stagger to the sea is told why it has no stamp" {
-  tab = play_through("lather", 190, 165, 6)
+  tab = open_and_play_to_end("lather", 190, 165, 6)
   expect ending(tab)[0] == "It staggered to the sea!" and stamps_won(tab).is_empty()
   expect ending(tab)[2] == "No gait lasted for most of the way, so there's no stamp."
 }
