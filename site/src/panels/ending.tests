@@ -34,12 +34,12 @@ test "a fall on the nose blames the front leg only if its boot was down ahead of
     == "After 1 step, no leg got out in front in time."
 }
 
-test "so it does if that boot landed only 20 ms before the fall" {
+test "a fall on the nose blames a front leg whose boot landed only 20 ms before it" {
   expect ending(open_and_play_to_end("loofah", 115, 130, 23))[1..3]
     == ["After 17 steps, its front leg couldn't hold it up.", "Sliding into the sea doesn't count."]
 }
 
-test "the card of one that stays ashore says nothing of sliding" {
+test "the card of a tub that fails and stays ashore says nothing of sliding" {
   tab = open_and_play_to_end("last_drop", 210, 90, 16)
   expect ending(tab).size == 3 and ending(tab)[0] == "It tripped on the curb."
   expect ending(tab)[1].starts_with("The right boot landed at 14.8 m.")

@@ -5,21 +5,21 @@ with test_tabs
 
 fn caption(tab: BrowserTab) -> List<Text> { tab.texts(css(".rhythm strong")) }
 
-// They land at 1.480 s, after a right.
+// Both boots land at 1.480 s, after a right.
 test "a jump on both boots isn't walking, and wins no stamp" {
   tab = open_and_play_to_end("loofah", 155, 195, 30)
   expect score(tab)[..2] == ["10", "Stagger"] and stamps_won(tab).is_empty()
   expect ending(tab)[..2] == ["It staggered to the sea!", "That took 10 steps and 4.8 seconds."]
 }
 
-// They land at 2.664 s.
-test "a jump after a left isn't walking either" {
+// Both boots land at 2.664 s.
+test "a jump that follows a left boot isn't walking, and wins no stamp" {
   tab = open_and_play_to_end("steam", 140, 150, 26)
   expect score(tab)[..2] == ["11", "Stagger"] and stamps_won(tab).is_empty()
   expect ending(tab)[0] == "It staggered to the sea!"
 }
 
-// They land at 0.772 s and again at 1.272 s. The next two landings alternate, by 2.6 s.
+// Both boots land at 0.772 s and again at 1.272 s. The next two landings alternate, by 2.6 s.
 test "four landings with a jump among them are a stagger" {
   tab = open_and_play_to_end("lather", 225, 190, 14)
   expect ending(tab)[0] == "It toppled backward." and score(tab)[..2] == ["4", "Stagger"]
@@ -27,13 +27,13 @@ test "four landings with a jump among them are a stagger" {
   expect score(tab)[..2] == ["2", "Stagger"]
 }
 
-// They land at 1.446 s, the right one on the curb.
+// Both boots land at 1.446 s, the right one on the curb.
 test "a boot that lands as the other is caught isn't a step" {
   tab = open_and_play_to_end("tepid", 160, 175, 27)
   expect ending(tab)[0] == "It tripped on the curb." and score(tab)[0] == "3"
 }
 
-// They land at 5.014 s, the left one on the curb, after a gallop.
+// Both boots land at 5.014 s, the left one on the curb, after a gallop.
 test "the clear boot of a jump is a landing, whichever one is caught" {
   tab = open_and_play_to_end("last_drop", 135, 210, 20)
   expect ending(tab)[0] == "It tripped on the curb." and ending(tab)[1].starts_with("The left boot")
@@ -69,7 +69,7 @@ test "a stroll all the way is scored as a stroll" {
   expect score(tab)[..2] == ["15", "Stroll"] and stamps_won(tab) == ["Stroll"]
 }
 
-// They land at 0.744 s, the left in front.
+// Both boots land at 0.744 s, the left in front.
 test "a tub can walk on from a jump, and win a stamp" {
   tab = open_and_play_to_end("lather", 235, 130, 20)
   expect ending(tab)[..2] == ["It strolled to the sea!", "That took 12 steps and 7.7 seconds."]

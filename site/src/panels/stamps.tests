@@ -151,7 +151,7 @@ test "pointing at a missing stamp gives a hint" {
   expect tab.is_visible("Try short strides on stiff springs.")
 }
 
-test "so does reaching it with the keyboard" {
+test "reaching a missing stamp with the keyboard gives a hint" {
   tab = open_page()
   tab.focus(css("[role=tabpanel]"))
   tab.press("tab")

@@ -165,7 +165,7 @@ test "the laws of motion never ask for energy that the tub hasn't got" (
   expect first_refusal(place.street(), setup) is none
 }
 
-test "nor do they on a made-up street, rough or flat" (notches: Notches) {
+test "the energy check is never needed on a made-up street, rough or flat" (notches: Notches) {
   setup = notches.setup()
   expect first_refusal(rough, setup) is none
   expect first_refusal(flat, setup) is none
@@ -322,7 +322,7 @@ fn jumps_on(street: Street) -> List<(Setup, Int)> {
   found
 }
 
-test "so does one that jumps" {
+test "a tub that jumps moves just the same if it starts on its other boot" {
   jumps = jumps_on(plain)
   expect jumps.size >= 10
   for (setup, _) in jumps { expect_legs_alike(plain, setup) }
