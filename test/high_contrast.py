@@ -25,7 +25,7 @@ def play(tab, angle, stiffness, shove):
     tab.wait_for(".tried p:not(:empty)")
     tab.click("[aria-label='Fast forward']")
     tab.click(".go")
-    tab.wait_for(".ending")
+    tab.wait_for(".walk-card")
     tab.wait_for("[aria-label=Play]")
 
 

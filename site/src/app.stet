@@ -6,8 +6,8 @@ import widgets/tooltips
 import ./commands
 import ./logbooks
 import ./panels/budget { Budget }
+import ./panels/card { Card }
 import ./panels/controls { Controls }
-import ./panels/ending { Ending }
 import ./panels/footprints { Footprints }
 import ./panels/logbook { Logbook }
 import ./panels/replay { Replay }
@@ -29,7 +29,7 @@ view Page() {
       <StreetTabs/>
       <Tools/>
     </header>
-    <tabs.Panel id="streets" class="stage"><Stage/><Score/><Goal/><Ending/></tabs.Panel>
+    <tabs.Panel id="streets" class="stage"><Stage/><Score/><Goal/><Card/></tabs.Panel>
     <div class="deck"><Controls/><Footprints><Replay/></Footprints><Rhythm/><Budget/></div>
     <Logbook/>
     <dialog.ConfirmDialog/>

@@ -1,7 +1,5 @@
 import test_tabs { BrowserTab, becomes_true, css, open_blank_tab, role, wait }
-import ./helpers {
-  dials, ending, open_and_play_to_end, open_on_phone, open_page, play_to_card, score, set_dials,
-}
+import ./helpers { card, dials, open_and_play_to_end, open_on_phone, open_page, play_to_card, score, set_dials }
 
 with test_tabs
 
@@ -47,7 +45,7 @@ test "going again starts from the top, and carrying it back stops it" {
   expect score(tab) == ["0", "—", "0.0 m"]
 }
 
-test "on a phone it all fits, and the ending doesn't move the dials" {
+test "on a phone it all fits, and the card doesn't move the dials" {
   tab = open_blank_tab()
   tab.resize(360, 740)
   tab.visit("/?street=last_drop&angle=100&stiffness=60")
@@ -58,14 +56,14 @@ test "on a phone it all fits, and the ending doesn't move the dials" {
   before = tab.bounding_box("Shove")
   tab.click("Let go")
   wait(3s)
-  expect ending(tab)[0] == "It fell on its nose."
+  expect card(tab)[0] == "It fell on its nose."
   expect tab.bounding_box("Shove") == before and not tab.overflows_horizontally(css("html"))
 }
 
 test "on a phone the score can still be read once a boot has gone down a drain" {
   tab = open_and_play_to_end("loofah", 180, 120, 12)
   tab.resize(360, 740)
-  expect not tab.bounding_box(css(".ending")).overlaps(tab.bounding_box(css(".score")))
+  expect not tab.bounding_box(css(".walk-card")).overlaps(tab.bounding_box(css(".score")))
 }
 
 // A stagger to the sea has the wordiest card.
@@ -75,7 +73,7 @@ test "no card or panel covers another, in a window of any size" {
   for width in [320, 390, 699, 700, 999, 1000, 1180, 1279, 1280, 1920] {
     for height in [360, 1080] {
       tab.resize(width, height)
-      boxes = tab.bounding_boxes(css(".masthead, .score, .goal, .ending, .panel"))
+      boxes = tab.bounding_boxes(css(".masthead, .score, .goal, .walk-card, .panel"))
       expect boxes.size == 9
       for at, box in boxes { expect not boxes[..at].any(other => box.overlaps(other)) }
     }

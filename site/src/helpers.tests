@@ -23,7 +23,8 @@ pub fn stamps_won(tab: BrowserTab) -> List<Text> { tab.texts(css(".stamp.won")) 
 
 pub fn choose_street(tab: BrowserTab, title: Str) { tab.click(css(".street-name", text: title)) }
 
-pub fn ending(tab: BrowserTab) -> List<Text> { tab.texts(css(".ending h2, .ending p")) }
+// The card's lines, without its button.
+pub fn card(tab: BrowserTab) -> List<Text> { tab.texts(css(".walk-card h2, .walk-card p")) }
 
 fn play_fast_until(tab: BrowserTab, is_done: fn() -> Bool) {
   tab.click("Fast forward")
@@ -34,7 +35,7 @@ fn play_fast_until(tab: BrowserTab, is_done: fn() -> Bool) {
 // Plays a walk until its card is up, when the tub is still tumbling.
 pub fn play_to_card(tab: BrowserTab, angle: Int, stiffness: Int, shove: Int) {
   set_dials(tab, angle, stiffness, shove)
-  play_fast_until(tab, () => tab.count(css(".ending")) == 1)
+  play_fast_until(tab, () => tab.count(css(".walk-card")) == 1)
 }
 
 // Opens a link to a walk, and plays it until the tumble is over and playing stops by itself.

@@ -1,5 +1,5 @@
 import test_tabs { BrowserTab, css, wait }
-import ../helpers { dials, ending, open_on_phone, play_to_card, score, swipe }
+import ../helpers { card, dials, open_on_phone, play_to_card, score, swipe }
 
 with test_tabs
 
@@ -14,7 +14,7 @@ test "a swipe that starts on a slider scrolls the page, and leaves the walk alon
   expect scrolled(tab) > 100.0
   expect dials(tab) == ["18.0°", "12.0 kN/m", "1.2 m/s"] and tab.value("Spring stiffness") == "120"
   wait(10s)
-  expect ending(tab)[..2] == ["It strolled to the sea!", "That took 15 steps and 7.5 seconds."]
+  expect card(tab)[..2] == ["It strolled to the sea!", "That took 15 steps and 7.5 seconds."]
 
   (before, rewound) = (scrolled(tab), tab.value("Rewind"))
   swipe(tab, "Rewind", 0.1, 0.0, -200.0)

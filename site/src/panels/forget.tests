@@ -1,8 +1,5 @@
 import test_tabs { BrowserTab, becomes_true, css, wait }
-import ../helpers {
-  choose_street, dials, listed, narrow_to, nose_dives, open_page, open_with_tries, play_to_card,
-  reload_and_wait, score, set_dials, seven_tries, tried,
-}
+import ../helpers { choose_street, dials, listed, narrow_to, nose_dives, open_page, open_with_tries, play_to_card, reload_and_wait, score, set_dials, seven_tries, tried }
 
 with test_tabs
 
@@ -170,7 +167,7 @@ test "a forgotten best time can be beaten, and is then no longer saved" {
   forget(tab)
   expect tab.stored_file("logbook/forgotten-lather-180-120-15") is not none
   play_to_card(tab, 180, 120, 18)
-  expect tab.has_text(css(".ending"), "New best stroll")
+  expect tab.has_text(css(".walk-card"), "New best stroll")
   forget(tab)
   expect tab.stored_file("logbook/forgotten-lather-180-120-15") is none
   expect tab.texts(css(".best")) == ["best 7.266 s"]
@@ -191,9 +188,9 @@ test "a walk goes on through forgetting and is entered at its ending, but not by
   forget(tab)
   tab.click("Play")
   wait(1s)
-  expect tab.count(css(".ending")) == 0
+  expect tab.count(css(".walk-card")) == 0
   wait(3s)
-  expect tab.count(css(".ending")) == 1 and listed(tab).is_empty()
+  expect tab.count(css(".walk-card")) == 1 and listed(tab).is_empty()
 }
 
 test "a setting that another tab forgets and plays again while the question is up stays" {
@@ -281,7 +278,7 @@ test "a double click on the button doesn't agree to anything" {
 test "neither the button nor the rest of the page gives away a walk that hasn't ended" {
   tab = open_page("/?angle=225&stiffness=120&shove=14")
   narrow_to(tab, "Limp")
-  signs = css(".ending, .mark, .entries button, .best, .forget:enabled, .replay input:enabled")
+  signs = css(".walk-card, .mark, .entries button, .best, .forget:enabled, .replay input:enabled")
   always(
     () => tab.count(signs) == 0,
     () => {

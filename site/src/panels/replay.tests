@@ -1,5 +1,5 @@
 import test_tabs { BrowserTab, becomes_true, css, wait }
-import ../helpers { ending, open_and_play_to_end, open_page, score, set_dials }
+import ../helpers { card, open_and_play_to_end, open_page, score, set_dials }
 import ../rules/setup { Setup }
 import ../rules/streets { Place }
 import ../rules/walk { Walk }
@@ -28,7 +28,7 @@ test "the speed changes how soon the steps come, but not the walk" {
   expect score(tab)[0] == "1"
   tab.click("Fast forward")
   wait(3s)
-  expect ending(tab)[1] == "That took 15 steps and 7.5 seconds."
+  expect card(tab)[1] == "That took 15 steps and 7.5 seconds."
 }
 
 test "rewinding takes every figure back, and replaying wins no second stamp" {
@@ -39,10 +39,10 @@ test "rewinding takes every figure back, and replaying wins no second stamp" {
   tab.type("Rewind", "3000")
   wait(1s)
   expect score(tab)[..2] == ["6", "Stroll"] and tab.count(css(".now .print")) == 7
-  expect ending(tab).is_empty()
+  expect card(tab).is_empty()
   tab.click("Play")
   wait(3s)
-  expect ending(tab)[2] == "New stamp! That's 1 of 18."
+  expect card(tab)[2] == "New stamp! That's 1 of 18."
 
   tab.click("Play")
   wait(400ms)

@@ -1,7 +1,5 @@
 import test_tabs { BrowserTab, css, wait }
-import ../helpers {
-  choose_street, dials, ending, open_and_play_to_end, open_page, score, set_dials, stamps_won,
-}
+import ../helpers { card, choose_street, dials, open_and_play_to_end, open_page, score, set_dials, stamps_won }
 import ../rules/streets { Place }
 
 with test_tabs
@@ -10,9 +8,9 @@ test "reaching the sea wins a stamp once, which outlasts a reload" {
   tab = open_page()
   tab.click("Let go")
   wait(7s)
-  expect stamps_won(tab).is_empty() and ending(tab).is_empty()
+  expect stamps_won(tab).is_empty() and card(tab).is_empty()
   wait(2s)
-  expect ending(tab) == [
+  expect card(tab) == [
     "It strolled to the sea!",
     "That took 15 steps and 7.5 seconds.",
     "New stamp! That's 1 of 18.",
@@ -21,7 +19,7 @@ test "reaching the sea wins a stamp once, which outlasts a reload" {
 
   tab.click("Go again")
   wait(9s)
-  expect ending(tab).size == 3 and not ending(tab).has("New stamp! That's 1 of 18.")
+  expect card(tab).size == 3 and not card(tab).has("New stamp! That's 1 of 18.")
   tab.reload()
   expect stamps_won(tab) == ["Stroll"] and tab.count(css(".pips .won")) == 1
 }
@@ -31,10 +29,10 @@ test "the next street starts afresh, and a drain there wins nothing" {
   tab.click("Let go")
   wait(9s)
   tab.click("On to Loofah Crossing")
-  expect score(tab) == ["0", "—", "0.0 m"] and ending(tab).is_empty()
+  expect score(tab) == ["0", "—", "0.0 m"] and card(tab).is_empty()
   tab.click("Let go")
   wait(9s)
-  expect ending(tab)[0] == "Down the drain." and stamps_won(tab).is_empty()
+  expect card(tab)[0] == "Down the drain." and stamps_won(tab).is_empty()
 }
 
 test "leaving a street halfway down wins nothing on either" {
@@ -43,7 +41,7 @@ test "leaving a street halfway down wins nothing on either" {
   wait(7s)
   choose_street(tab, "Steam Hill")
   wait(3s)
-  expect tab.count(css(".pips .won")) == 0 and ending(tab).is_empty()
+  expect tab.count(css(".pips .won")) == 0 and card(tab).is_empty()
 }
 
 // It arrives at 7.48 s, and slides for over half a second more before the splash.
@@ -64,7 +62,7 @@ test "a stamp plays its walk again" {
   tab.click("Watch your gallop again")
   wait(8s)
   expect dials(tab) == ["15.5°", "11.5 kN/m", "2.3 m/s"]
-  expect ending(tab)[0] == "It galloped to the sea!"
+  expect card(tab)[0] == "It galloped to the sea!"
 }
 
 // How many stamps each street's tab says that it has.
@@ -74,7 +72,7 @@ fn tallies(tab: BrowserTab) -> List<Text?> {
 
 test "a stamp goes to the street that was walked, and to no other" {
   tab = open_and_play_to_end("steam", 215, 65, 19)
-  expect ending(tab)[2..]
+  expect card(tab)[2..]
     == ["New stamp! That's 1 of 18.", "Can you make it limp? Try long strides."]
   expect stamps_won(tab) == ["Stroll"]
   expect tallies(tab) == [0, 0, 0, 1, 0, 0].map(count => some("{count} of 3 stamps"))
@@ -88,13 +86,13 @@ test "a stamp on a later street plays its own walk again" {
   tab.click("Watch your gallop again")
   wait(4s)
   expect dials(tab) == ["17.5°", "16.0 kN/m", "3.0 m/s"]
-  expect ending(tab)[0] == "It galloped to the sea!" and score(tab)[2] == "16.0 m"
+  expect card(tab)[0] == "It galloped to the sea!" and score(tab)[2] == "16.0 m"
 }
 
 test "a stagger to the sea is told why it has no stamp" {
   tab = open_and_play_to_end("lather", 190, 165, 6)
-  expect ending(tab)[0] == "It staggered to the sea!" and stamps_won(tab).is_empty()
-  expect ending(tab)[2] == "No gait lasted for most of the way, so there's no stamp."
+  expect card(tab)[0] == "It staggered to the sea!" and stamps_won(tab).is_empty()
+  expect card(tab)[2] == "No gait lasted for most of the way, so there's no stamp."
 }
 
 test "two tabs that win at once keep both stamps" {
@@ -115,7 +113,7 @@ test "a stamp stays, even if its walk wouldn't win it today" {
   tab.reload()
   tab.click("Watch your gallop again")
   wait(7s)
-  expect ending(tab)[0] == "It staggered to the sea!" and stamps_won(tab) == ["Gallop"]
+  expect card(tab)[0] == "It staggered to the sea!" and stamps_won(tab) == ["Gallop"]
 }
 
 test "a damaged album starts empty" {
@@ -137,7 +135,7 @@ test "an unreadable stamp costs only itself, before and after the next win" {
   tab.click("Fast forward")
   tab.click("Let go")
   wait(4s)
-  expect ending(tab)[2] == "New stamp! That's 3 of 18."
+  expect card(tab)[2] == "New stamp! That's 3 of 18."
   tab.reload()
   expect stamps_won(tab) == ["Stroll", "Limp"]
   choose_street(tab, "Steam Hill")

@@ -1,7 +1,7 @@
 import json
 import test_tabs { BrowserTab, becomes_true, css, wait }
 import ../helpers {
-  choose_street, dials, ending, listed, old_album, open_and_play_to_end, open_page, open_with_tries,
+  card, choose_street, dials, listed, old_album, open_and_play_to_end, open_page, open_with_tries,
   play_to_card, reload_and_wait, rows, score,
 }
 import ../rules/gait { Gait }
@@ -11,7 +11,7 @@ with test_tabs
 
 test "a tub that falls and slides into the sea is told that it doesn't count" {
   tab = open_and_play_to_end("last_drop", 110, 140, 19)
-  expect ending(tab) == [
+  expect card(tab) == [
     "It fell on its nose.",
     "After 22 steps, its front leg couldn't hold it up.",
     "Sliding into the sea doesn't count.",
@@ -22,34 +22,34 @@ test "a tub that falls and slides into the sea is told that it doesn't count" {
 }
 
 test "a fall on the nose blames the front leg only if its boot was down ahead of the hip" {
-  expect ending(open_and_play_to_end("steam", 265, 60, 3)) == [
+  expect card(open_and_play_to_end("steam", 265, 60, 3)) == [
     "It fell on its nose.",
     "After 2 steps, its front leg couldn't hold it up.",
     "Try a wider leg angle, or stiffer springs.",
   ]
 
-  expect ending(open_and_play_to_end("lather", 270, 65, 25))[1]
+  expect card(open_and_play_to_end("lather", 270, 65, 25))[1]
     == "After 6 steps, its front leg couldn't hold it up."
-  expect ending(open_and_play_to_end("lather", 100, 60, 4))[1]
+  expect card(open_and_play_to_end("lather", 100, 60, 4))[1]
     == "After 1 step, no leg got out in front in time."
 }
 
 test "a fall on the nose blames a front leg whose boot landed only 20 ms before it" {
-  expect ending(open_and_play_to_end("loofah", 115, 130, 23))[1..3]
+  expect card(open_and_play_to_end("loofah", 115, 130, 23))[1..3]
     == ["After 17 steps, its front leg couldn't hold it up.", "Sliding into the sea doesn't count."]
 }
 
 test "the card of a tub that fails and stays ashore says nothing of sliding" {
   tab = open_and_play_to_end("last_drop", 210, 90, 16)
-  expect ending(tab).size == 3 and ending(tab)[0] == "It tripped on the curb."
-  expect ending(tab)[1].starts_with("The right boot landed at 14.8 m.")
-  expect ending(tab)[2] == "A small turn of any dial moves every footprint."
+  expect card(tab).size == 3 and card(tab)[0] == "It tripped on the curb."
+  expect card(tab)[1].starts_with("The right boot landed at 14.8 m.")
+  expect card(tab)[2] == "A small turn of any dial moves every footprint."
 }
 
 test "a backward fall blames the front leg, even if both boots have left the street" {
   tab = open_page()
   play_to_card(tab, 260, 205, 9)
-  expect ending(tab) == [
+  expect card(tab) == [
     "It toppled backward.",
     "After 5 steps, it couldn't get over its own front leg.",
     "Try a narrower leg angle, or softer springs.",
@@ -65,13 +65,13 @@ test "the card of a street's third stamp has no advice, and leads on to the next
     play_to_card(tab, angle, stiffness, shove)
   }
 
-  expect ending(tab) == [
+  expect card(tab) == [
     "It galloped to the sea!",
     "That took 13 steps and 6.0 seconds.",
     "New stamp! That's 3 of 18.",
   ]
 
-  expect tab.texts(css(".ending button")) == ["On to Loofah Crossing"]
+  expect tab.texts(css(".walk-card button")) == ["On to Loofah Crossing"]
 }
 
 // It doesn't matter here which dials won them.
@@ -98,17 +98,17 @@ test "the card of the last stamp in town sends the player to have a bath" {
   tab.store(:local, "album", album_without((:last_drop, :gallop)))
   tab.reload()
   play_to_card(tab, 120, 160, 24)
-  expect ending(tab) == [
+  expect card(tab) == [
     "It galloped to the sea!",
     "That took 20 steps and 5.7 seconds.",
     "New stamp! That's 18 of 18.",
     "You have every stamp in town. Go and have a bath.",
   ]
 
-  expect tab.count(css(".ending button")) == 0
+  expect tab.count(css(".walk-card button")) == 0
 }
 
-fn news(tab: BrowserTab) -> List<Text> { ending(tab).filter(line => line.contains("best")) }
+fn news(tab: BrowserTab) -> List<Text> { card(tab).filter(line => line.contains("best")) }
 
 // What's beside the stamps for the stroll, the limp and the gallop.
 fn bests(tab: BrowserTab) -> List<Text> {
@@ -150,12 +150,12 @@ test "a new best comes back with its card after a rewind, but not after going ag
   for shove in [12, 18] { play_to_card(tab, 180, 120, shove) }
   expect news(tab) == ["New best stroll, by 0.214 s!"]
   tab.type("Rewind", "3000")
-  expect ending(tab).is_empty()
+  expect card(tab).is_empty()
   tab.click("Play")
-  expect becomes_true(3s, () => not ending(tab).is_empty())
+  expect becomes_true(3s, () => not card(tab).is_empty())
   expect news(tab) == ["New best stroll, by 0.214 s!"]
   tab.click("Go again")
-  expect ending(tab).is_empty() and becomes_true(4s, () => not ending(tab).is_empty())
+  expect card(tab).is_empty() and becomes_true(4s, () => not card(tab).is_empty())
   expect news(tab).is_empty()
 }
 
@@ -198,11 +198,11 @@ test "on a phone, an arrival's card ends above the floating tub" {
   for (angle, stiffness, shove) in [(180, 120, 18), (190, 165, 6)] {
     play_to_card(tab, angle, stiffness, shove)
     wait(1s)
-    expect ending(tab).size == (if shove == 18 { 5 } else { 4 })
+    expect card(tab).size == (if shove == 18 { 5 } else { 4 })
     for width in [699, 430, 390, 360] {
       tab.resize(width, 900)
-      (card, picture) = (tab.bounding_box(css(".ending")), tab.bounding_box(css("canvas")))
-      expect card.y + card.height - picture.y < 192.0
+      (box, picture) = (tab.bounding_box(css(".walk-card")), tab.bounding_box(css("canvas")))
+      expect box.y + box.height - picture.y < 192.0
     }
 
     wait(200ms)

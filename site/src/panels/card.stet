@@ -11,16 +11,17 @@ import ./stamps
 // The crash gets this long to itself.
 const delay_ms = 700
 
-pub view Ending() {
+pub view Card() {
   <div role="status">
-    if game.walk is some(walk) and game.time >= walk.ended + delay_ms { <Card walk={walk}/> }
+    if game.walk is some(walk) and game.time >= walk.ended + delay_ms { <Report walk={walk}/> }
   </div>
 }
 
-view Card(walk: Walk) {
+view Report(walk: Walk) {
   live said = verdict.of(game.street, walk)
 
-  <div class="ending gait-{walk.gait()?.name else "none"}">
+  // Stet's look has styles of its own for the class "card".
+  <div class="walk-card gait-{walk.gait()?.name else "none"}">
     <h2>{@said.headline}</h2>
     <p>{@said.account}</p>
     if @said.caveat is some(caveat) { <p>{caveat}</p> }
