@@ -80,7 +80,7 @@ def check_an_arrival_and_a_failure(tab, scheme):
     prints = [color_at(tab, which) for which in [".now .print.left", ".now .print.right", ".last .print"]]
     expect(are_distinct([ground, *patches, *prints]), f"{scheme}: the map's drain, sea and footprints")
 
-    bars = [color_at(tab, ".chart .left"), color_at(tab, ".chart .right"), color_at(tab, ".chart", 0.4, 0.03)]
+    bars = [color_at(tab, ".lanes .left"), color_at(tab, ".lanes .right"), color_at(tab, ".lanes", 0.4, 0.03)]
     expect(are_distinct(bars), f"{scheme}: the contacts chart's bars")
     parts = [color_at(tab, ".bar .shove"), color_at(tab, ".bar .drop"), color_at(tab, ".bar:has(.motion)", 0.9)]
     expect(are_distinct(parts), f"{scheme}: the parts of the energy that was given")

@@ -22,8 +22,7 @@
 .print { top: 15px; width: clamp(7px, 1.1vw, 14px); height: 9px; border-radius: 40% 60% 60% 40%; background: var(--mark); translate: -50% }
 .print.right { top: 30px }
 
-/* A jump's prints are hollow too, as is any other that isn't a step. */
-.print.hop { border: 2px solid var(--mark); background: #fff }
+.print.misstep { border: 2px solid var(--mark); background: #fff }
 .mishap { top: 16px; width: 22px; height: 22px; border: 2px solid #fff; border-radius: 50%; background: #c81e1e; color: #fff; font-size: 17px; line-height: 17px; text-align: center; translate: -50% }
 
 .last .print { --mark: #9a948a; top: 4px; height: 6px }

@@ -72,7 +72,7 @@ view Marks(trail: Trail) {
   for i, print in trail.prints key i {
     <i
       class="print {print.foot.name}"
-      class.hop={print.misstep is not none}
+      class.misstep={print.misstep is not none}
       role="img"
       aria-label={describe(print)}
       tabindex="0"

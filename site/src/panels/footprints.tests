@@ -102,20 +102,20 @@ test "a hop leaves a print, but isn't counted as a step" {
   set_dials(tab, 140, 220, 18)
   tab.click("Let go")
   wait(12s)
-  (prints, hops) = (tab.count(css(".now .print")), tab.count(css(".now .hop")))
-  expect (prints, hops) == (25, 4) and score(tab)[0] == "20"
+  (prints, missteps) = (tab.count(css(".now .print")), tab.count(css(".now .misstep")))
+  expect (prints, missteps) == (25, 4) and score(tab)[0] == "20"
 }
 
 test "both prints of a jump, and the next one, are drawn hollow" {
   tab = open_and_play_to_end("loofah", 155, 195, 30)
   expect tab.count(css(".now .print")) == 14
-  expect places(tab, ".now .hop", 14.0).sorted() == ["4.0", "4.5", "5.8"]
+  expect places(tab, ".now .misstep", 14.0).sorted() == ["4.0", "4.5", "5.8"]
 }
 
 // The tips of this try's hollow prints, which have to be their spoken labels too.
 fn hollow_tips(tab: BrowserTab) -> List<Text> {
   found = tips(tab, ".now").filter(tip => tip.contains(","))
-  expect found.size == tab.count(css(".now .hop"))
+  expect found.size == tab.count(css(".now .misstep"))
   for tip in found {
     expect tab.attribute(role(:img, tip), "data-tip") == some(tip)
   }

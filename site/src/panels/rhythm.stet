@@ -22,7 +22,7 @@ pub view Rhythm() {
         <li class="flight">"in the air"</li>
       </ul>
     </header>
-    <div class="chart drawing" role="img" aria-label="When each boot was down, over four seconds">
+    <div class="lanes drawing" role="img" aria-label="When each boot was down, over four seconds">
       for i, contact in game.contacts key i {
         if follows_flight(game.contacts, i) {
           <Bar kind="flight" from={took_off(i)} to={contact.landed}/>

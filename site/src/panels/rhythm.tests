@@ -5,7 +5,7 @@ with test_tabs
 
 // Where some bars begin and end, in tenths of a second from the chart's left edge.
 fn bars(tab: BrowserTab, selector: Str) -> List<Text> {
-  chart = tab.bounding_box(css(".chart"))
+  chart = tab.bounding_box(css(".lanes"))
   tab.bounding_boxes(css(selector)).map(box => {
     from = (box.x - chart.x) / chart.width * 40.0
     "{from.to_fixed(0)}-{(from + box.width / chart.width * 40.0).to_fixed(0)}"
@@ -19,9 +19,9 @@ test "the chart shows the last four seconds of a stroll, with no flights" {
   expect tab.is_visible("It takes five landings to name a gait.")
   tab.click("Let go")
   wait(9s)
-  expect bars(tab, ".chart .left") == ["3-9", "13-19", "23-29", "34-40"]
-  expect bars(tab, ".chart .right") == ["0-4", "8-14", "18-24", "29-35", "39-40"]
-  expect tab.count(css(".chart .flight")) == 0
+  expect bars(tab, ".lanes .left") == ["3-9", "13-19", "23-29", "34-40"]
+  expect bars(tab, ".lanes .right") == ["0-4", "8-14", "18-24", "29-35", "39-40"]
+  expect tab.count(css(".lanes .flight")) == 0
   expect tab.texts(css(".rhythm p")) == ["Stroll. Even steps, with a boot always on the ground."]
 }
 
@@ -31,7 +31,7 @@ test "a gallop shows its flights between the contacts" {
   set_dials(tab, 130, 180, 12)
   tab.click("Let go")
   wait(1800ms)
-  expect bars(tab, ".chart .flight") == ["9-11", "14-15"]
+  expect bars(tab, ".lanes .flight") == ["9-11", "14-15"]
   wait(1s)
   expect tab.texts(css(".rhythm strong")) == ["Gallop."]
 }
@@ -39,5 +39,5 @@ test "a gallop shows its flights between the contacts" {
 // The walk ends at 3.836 s. Both boots land at 772 ms, and lift at 1040 and 870 ms.
 test "each boot of a jump has its bar" {
   tab = open_and_play_to_end("lather", 225, 190, 14)
-  expect bars(tab, ".chart .left")[1] == "8-10" and bars(tab, ".chart .right")[1] == "8-9"
+  expect bars(tab, ".lanes .left")[1] == "8-10" and bars(tab, ".lanes .right")[1] == "8-9"
 }
