@@ -13,7 +13,8 @@ import ./panels/logbook { Logbook }
 import ./panels/replay { Replay }
 import ./panels/rhythm { Rhythm }
 import ./panels/score { Score }
-import ./panels/stamps { Goal, StreetTabs }
+import ./panels/stamps { Stamps }
+import ./panels/street_tabs { StreetTabs }
 import ./panels/tools { Tools }
 import ./scene/stage { Stage }
 
@@ -29,7 +30,7 @@ view Page() {
       <StreetTabs/>
       <Tools/>
     </header>
-    <tabs.Panel id="streets" class="stage"><Stage/><Score/><Goal/><Card/></tabs.Panel>
+    <tabs.Panel id="streets" class="stage"><Stage/><Score/><Stamps/><Card/></tabs.Panel>
     <div class="deck"><Controls/><Footprints><Replay/></Footprints><Rhythm/><Budget/></div>
     <Logbook/>
     <dialog.ConfirmDialog/>

@@ -1,10 +1,3 @@
-.streets { flex: 1; justify-content: safe center; min-width: 0; gap: 2px; border: 0; box-shadow: none; overflow-x: auto; scrollbar-width: none }
-.streets :global([role=tab]) { flex-direction: column; gap: 3px; height: auto; padding: 5px 11px 7px; border: 1px solid transparent; border-radius: 10px; box-shadow: none; font-size: 0.85rem }
-.streets :global([role=tab][aria-selected=true]) { border-color: var(--edge); background: var(--panel) }
-.pips { display: flex; gap: 4px }
-.pips i { width: 9px; height: 9px; border: 1.5px solid var(--muted-foreground); border-radius: 50%; opacity: 0.55 }
-.pips i.won { border-color: var(--gait); background: var(--gait); opacity: 1 }
-
 .goal { position: absolute; bottom: 12px; left: 12px; max-width: 19rem; padding: 8px 12px 10px; border-radius: 12px; background: color-mix(in srgb, var(--panel) 94%, transparent); font-size: 0.85rem }
 .goal p { margin: 0 0 6px; line-height: 1.3 }
 .goal strong { display: block }
@@ -14,10 +7,6 @@
 .stamp { display: flex; align-items: center; gap: 4px; padding: 2px 10px; border: 1.5px dashed var(--gait); border-radius: 999px; color: var(--gait); font-weight: 700 }
 .stamp.won { border-style: solid; background: var(--gait); color: var(--panel) }
 
-@media (width < 1180px) {
-  .streets { flex-basis: 100%; order: 1 }
-}
-
 @media (width < 700px) {
   .goal { position: static; display: flex; align-items: center; justify-content: space-between; gap: 8px; max-width: none; padding: 6px 2px 0; background: none; font-size: 0.8rem }
   .goal p { margin: 0 }
@@ -26,11 +15,4 @@
   .goal ul { height: 2.6rem }
   .goal strong { display: none }
   .stamp { padding-inline: 8px }
-}
-
-/* The pips keep their colors, so they need their usual ground on the chosen street too. */
-@media (forced-colors: active) {
-  .streets :global([role=tab][aria-selected=true]) { border-color: Highlight; background: Highlight }
-  .pips { forced-color-adjust: none; border-radius: 999px; background: Canvas; box-shadow: 0 0 0 2px Canvas }
-  .pips i { opacity: 1 }
 }

@@ -1,5 +1,7 @@
 import test_tabs { BrowserTab, css, wait }
-import ../helpers { card, choose_street, dials, open_and_play_to_end, open_page, score, set_dials, stamps_won }
+import ../helpers {
+  card, choose_street, dials, open_and_play_to_end, open_page, score, set_dials, stamps_won,
+}
 import ../rules/streets { Place }
 
 with test_tabs
@@ -72,8 +74,7 @@ fn tallies(tab: BrowserTab) -> List<Text?> {
 
 test "a stamp goes to the street that was walked, and to no other" {
   tab = open_and_play_to_end("steam", 215, 65, 19)
-  expect card(tab)[2..]
-    == ["New stamp! That's 1 of 18.", "Can you make it limp? Try long strides."]
+  expect card(tab)[2..] == ["New stamp! That's 1 of 18.", "Can you make it limp? Try long strides."]
   expect stamps_won(tab) == ["Stroll"]
   expect tallies(tab) == [0, 0, 0, 1, 0, 0].map(count => some("{count} of 3 stamps"))
   choose_street(tab, "Lather Lane")

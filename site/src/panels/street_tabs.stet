@@ -1,0 +1,34 @@
+// The choice of street, with a pip under each for every stamp that can be won there.
+import widgets/tabs
+import ../game
+import ../rules/album
+import ../rules/streets { Place }
+
+pub view StreetTabs() {
+  // On a phone the row scrolls, and a link or a button may choose a street that's out of sight.
+  task show_chosen {
+    restart on game.place
+
+    await next_draw()
+    Window.scroll_into_view("street-{game.place.name}")
+  }
+
+  <tabs.Tabs
+    id="streets"
+    class="streets"
+    aria-label="Streets"
+    items={Place.all}
+    selected={game.place}
+    on.select={game.go_to(value)}
+  >
+    view label(place) {
+      won = album.prized.count(gait => game.album.find(place, gait) is not none)
+      <span id="street-{place.name}" class="street-name">{place.title}</span>
+      <span class="pips" role="img" aria-label="{won} of 3 stamps">
+        for gait in album.prized {
+          <i class="gait-{gait.name}" class.won={game.album.find(place, gait) is not none}></i>
+        }
+      </span>
+    }
+  </tabs.Tabs>
+}
