@@ -106,7 +106,7 @@ spec fn described(contacts: [Contact], at: Int) -> Gait {
 }
 
 // Swapping left for right in a record changes neither its count nor its gaits.
-pub proof fn legs_are_alike(contacts: [Contact], swapped: [Contact]) {
+pub proof fn swapped_record_reads_the_same(contacts: [Contact], swapped: [Contact]) {
   require swapped.size == contacts.size
   require every at, contact in contacts {
     identical(swapped[at], Contact {

@@ -53,7 +53,7 @@ fn landing(before: Leg, after: Leg) -> F64? {
 }
 
 // The legs are alike: swapping them before a tick comes to the same as swapping them after it.
-pub proof fn favors_neither_leg(body: Body, setup: Setup, street: Street) {
+pub proof fn legs_are_alike(body: Body, setup: Setup, street: Street) {
   claim identical(walked(mirrored(body), setup, street), mirrored(walked(body, setup, street)))
 
   // The two pushes add up the same in either order, even in floating point.
