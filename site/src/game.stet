@@ -2,7 +2,7 @@
 import storage
 import ./logbooks
 import ./rules/album as albums { Album, Stamp }
-import ./rules/contacts { Contact }
+import ./rules/contacts { Contact, Time }
 import ./rules/cues
 import ./rules/energy { Tub }
 import ./rules/setup as setups { Dial, Setup }
@@ -30,9 +30,12 @@ var playhead = 0.0
 pub var is_playing = false
 pub var speed = Speed.real
 
-// Whether this walk has been played as far as its ending, and whether it then won a stamp.
+// Whether this walk has been played as far as its ending.
 pub var has_ended = false
-pub var has_won_stamp = false
+
+// What the card has to announce, until the walk is started again or carried back.
+pub data News { has_won_stamp: Bool = false, best_beaten_by: Time? = none }
+pub var news = News {}
 
 // The footprints of the try before, on this street, to compare with.
 pub var last_trail = Trail {}
@@ -88,8 +91,7 @@ pub fn let_go() {
 
 fn return_to_top() {
   @has_ended = false
-  @has_won_stamp = false
-  logbooks.forget_gain()
+  @news = News {}
   @playhead = 0.0
 }
 
@@ -134,8 +136,13 @@ fn finish(finished: Walk) {
   @has_ended = true
   where_walked = @place
   if finished.ending == :arrived {
-    @has_won_stamp = @saved_album.change(it => it.award(where_walked, finished))
+    @news.has_won_stamp = @saved_album.change(it => it.award(where_walked, finished))
   }
 
   logbooks.enter(where_walked, finished.setup())
+}
+
+// A logbook may take a moment to enter a walk, and by then the player may have turned to another.
+pub fn announce_best(where_walked: Place, dials: Setup, beaten_by: Time) {
+  if (where_walked, dials) == (@place, @setup) { @news.best_beaten_by = beaten_by }
 }

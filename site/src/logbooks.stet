@@ -2,7 +2,6 @@
 import storage
 import widgets/dialog
 import ./game
-import ./rules/contacts { Time }
 import ./rules/entry { Entry }
 import ./rules/logbook { Logbook }
 import ./rules/setup { Setup }
@@ -21,19 +20,6 @@ var opened = Set<Place>()
 
 // The chosen street's. It's none for a moment, when that's first shown.
 pub live book: Logbook? = if @opened.has(game.place) { book_of(game.place) } else { none }
-
-// The walk that has just beaten a best time, and by how much.
-var beaten: (Place, Setup, Time)? = none
-
-// How much the walk that's being shown took off a best time, if it did.
-pub live gain: Time? = if @beaten is some((place, setup, by))
-    and (place, setup) == (game.place, game.setup) {
-  by
-} else {
-  none
-}
-
-pub fn forget_gain() { @beaten = none }
 
 fn all_tries(place: Place) -> List<Try> {
   tries.on(place, @saved.all) + tries.forgotten_on(place, @saved.all)
@@ -105,7 +91,7 @@ pub action enter(place: Place, setup: Setup, was_just_played: Bool = true) {
   var changed = book_of(place)
   if changed.find(setup) is not none { return }
   entry = work_out(place, setup)
-  if changed.gain(entry) is some(by) { @beaten = (place, setup, by) }
+  if changed.gain(entry) is some(by) { game.announce_best(place, setup, by) }
   changed.enter(entry, game.album.setups_on(place))
 
   earlier = tries.on(place, @saved.all)

@@ -1,7 +1,6 @@
 // The card that says how the walk ended, and what to try next.
 import icons { Icon }
 import ../game
-import ../logbooks
 import ../rules/album
 import ../rules/entry { in_seconds }
 import ../rules/verdict
@@ -36,7 +35,7 @@ view Report(walk: Walk) {
 view Reward(walk: Walk) {
   live missing = album.prized.first_where(gait => game.album.find(game.place, gait) is none)
 
-  if game.has_won_stamp {
+  if game.news.has_won_stamp {
     <p class="prize">
       <Icon name={icons.stamp}/>
       "New stamp! That's {game.album.stamps.size} of {album.stamps_in_all}."
@@ -44,7 +43,7 @@ view Reward(walk: Walk) {
   } else if walk.gait() == some(:stagger) {
     <p>"No gait lasted for most of the way, so there's no stamp."</p>
   }
-  if logbooks.gain is some(gain) and walk.gait() is some(gait) {
+  if game.news.best_beaten_by is some(gain) and walk.gait() is some(gait) {
     <p class="prize"><Icon name={icons.timer}/>"New best {gait.name}, by {in_seconds(gain)}!"</p>
   }
   if @missing is some(gait) {
