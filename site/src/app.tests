@@ -1,5 +1,7 @@
 import test_tabs { BrowserTab, becomes_true, css, open_blank_tab, role, wait }
-import ./helpers { card, dials, open_and_play_to_end, open_on_phone, open_page, play_to_card, score, set_dials }
+import ./helpers {
+  card, dials, open_and_play_to_end, open_on_phone, open_page, play_to_card, score, set_dials,
+}
 
 with test_tabs
 

@@ -1,18 +1,17 @@
 // The streets' logbooks, which are worked out from the tries that the browser has saved.
-import storage
 import widgets/dialog
 import ./game
 import ./rules/entry { Entry }
 import ./rules/logbook { Logbook }
 import ./rules/setup { Setup }
 import ./rules/streets { Place }
-import ./rules/tries { Try, forgotten_key_for, key_for }
+import ./rules/tries { Try }
+import ./saved_tries
 
 // A walk takes about 2 ms to work out, so this many don't cost a frame.
 const walks_at_once = 3
 
-live saved = storage.records<Try>("logbook")
-live tries_here = all_tries(game.place)
+live tries_here = saved_tries.all(game.place)
 
 // The entries that have been worked out so far, and the streets that have been caught up with.
 var known = Map<(Place, Setup), Entry>()
@@ -21,14 +20,10 @@ var opened = Set<Place>()
 // The chosen street's. It's none for a moment, when that's first shown.
 pub live book: Logbook? = if @opened.has(game.place) { book_of(game.place) } else { none }
 
-fn all_tries(place: Place) -> List<Try> {
-  tries.on(place, @saved.all) + tries.forgotten_on(place, @saved.all)
-}
-
 fn book_of(place: Place) -> Logbook {
   stamped = game.album.setups_on(place)
-  var built = Logbook(forgotten: entries_for(tries.forgotten_on(place, @saved.all)))
-  for entry in entries_for(tries.on(place, @saved.all)) { built.enter(entry, stamped) }
+  var built = Logbook(forgotten: entries_for(saved_tries.forgotten(place)))
+  for entry in entries_for(saved_tries.entered(place)) { built.enter(entry, stamped) }
 
   built
 }
@@ -45,9 +40,9 @@ task keep_up {
 }
 
 fn catch_up(place: Place) {
-  await until not @saved.is_loading
+  await until not saved_tries.is_loading
   loop {
-    unknown = all_tries(place).filter(tried => not @known.has((place, tried.setup)))
+    unknown = saved_tries.all(place).filter(tried => not @known.has((place, tried.setup)))
     if unknown.is_empty() { break }
     for at, tried in unknown {
       if at > 0 and at % walks_at_once == 0 { await sleep(1ms) }
@@ -69,44 +64,33 @@ task enter_stamps {
   for stamp in game.album.stamps { enter(stamp.place, stamp.setup, was_just_played: false) }
 }
 
-fn may_be_forgotten(place: Place, setup: Setup) -> Bool {
-  key = forgotten_key_for(place, setup)
-  @saved.all.has(key) or @saved.unreadable.has(key) or @saved.is_unavailable
-}
-
 pub action enter(place: Place, setup: Setup, was_just_played: Bool = true) {
   queue if running
 
-  await until not @saved.is_loading
+  await until not saved_tries.is_loading
 
   // This spares the page from working out every street that has a stamp, each time that it opens.
-  is_saved = tries.on(place, @saved.all).any(tried => tried.setup == setup)
+  is_saved = saved_tries.entered(place).any(tried => tried.setup == setup)
   if is_saved and game.album.setups_on(place).has(setup) { return }
-  if not was_just_played and may_be_forgotten(place, setup) { return }
+  if not was_just_played and saved_tries.may_be_forgotten(place, setup) { return }
 
   await catch_up(place)
 
   // Another tab may have forgotten it meanwhile.
-  if not was_just_played and may_be_forgotten(place, setup) { return }
+  if not was_just_played and saved_tries.may_be_forgotten(place, setup) { return }
   var changed = book_of(place)
   if changed.find(setup) is not none { return }
   entry = work_out(place, setup)
   if changed.gain(entry) is some(by) { game.announce_best(place, setup, by) }
   changed.enter(entry, game.album.setups_on(place))
-
-  earlier = tries.on(place, @saved.all)
-  order = tries.next_order(earlier, Clock.now().ms())
-  @saved.set(key_for(place, setup), Try { place, setup, order })
-  for tried in earlier {
-    if changed.find(tried.setup) is none { @saved.remove(key_for(place, tried.setup)) }
-  }
+  saved_tries.add(place, setup)
+  saved_tries.trim_to(place, changed)
 }
 
 // `listed` are entries of the chosen street. Returns true if the player agreed.
 pub fn ask_to_forget(listed: [Entry]) -> Bool {
   place = game.place
-  asked =
-    tries.on(place, @saved.all).filter(tried => listed.any(entry => entry.setup == tried.setup))
+  asked = tries.behind(listed, saved_tries.entered(place))
   has_agreed = await dialog.confirm(
     "Forget {asked.size.with_noun("entry", "entries")} on {place.title}?",
     detail: "Your stamps and best times stay.",
@@ -121,18 +105,8 @@ fn forget(place: Place, asked: [Try]) {
   await catch_up(place)
 
   // A try that has been entered afresh since the question has another order, so it stays.
-  agreed = tries.on(place, @saved.all).filter(tried => asked.has(tried)).map(tried => tried.setup)
+  agreed = saved_tries.entered(place).filter(tried => asked.has(tried)).map(tried => tried.setup)
   var changed = book_of(place)
   changed.forget(agreed, game.album.setups_on(place))
-  noted = tries.forgotten_on(place, @saved.all)
-
-  // Two tabs can leave a try saved that has been pushed out. That goes too, or it would come back.
-  for tried in all_tries(place) {
-    if changed.find(tried.setup) is none { @saved.remove(key_for(place, tried.setup)) }
-    key = forgotten_key_for(place, tried.setup)
-    still_matters = changed.forgotten.any(entry => entry.setup == tried.setup)
-    is_noted = noted.any(other => other.setup == tried.setup)
-    if still_matters and not is_noted { @saved.set(key, tried) }
-    if is_noted and not still_matters { @saved.remove(key) }
-  }
+  saved_tries.trim_to(place, changed)
 }

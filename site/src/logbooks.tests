@@ -1,5 +1,8 @@
 import test_tabs { BrowserTab, becomes_true, css, wait }
-import ./helpers { choose_street, listed, nose_dives, old_album, open_page, open_with_tries, play_to_card, reload_and_wait, rows, set_dials, stamps_won, tried }
+import ./helpers {
+  choose_street, listed, nose_dives, old_album, open_page, open_with_tries, play_to_card,
+  reload_and_wait, rows, set_dials, stamps_won, tried,
+}
 
 with test_tabs
 

@@ -1,5 +1,8 @@
 import test_tabs { BrowserTab, becomes_true, css, wait }
-import ../helpers { choose_street, dials, listed, narrow_to, nose_dives, open_page, open_with_tries, play_to_card, reload_and_wait, score, set_dials, seven_tries, tried }
+import ../helpers {
+  choose_street, dials, listed, narrow_to, nose_dives, open_page, open_with_tries, play_to_card,
+  reload_and_wait, score, set_dials, seven_tries, tried,
+}
 
 with test_tabs
 

@@ -1,5 +1,8 @@
 import test_tabs { css, wait }
-import ../helpers { choose_street, dials, listed, narrow_to, nose_dives, open_and_play_to_end, open_page, open_with_tries, play_to_card, rows, score, seven_tries, tried }
+import ../helpers {
+  choose_street, dials, listed, narrow_to, nose_dives, open_and_play_to_end, open_page,
+  open_with_tries, play_to_card, rows, score, seven_tries, tried,
+}
 
 with test_tabs
 

@@ -1,6 +1,8 @@
 // What's saved of the logbooks. It's only which settings were played, and in what order, so that
 // nothing saved can be wrong about how a walk ends.
 import json { Json }
+import ./entry { Entry }
+import ./logbook { Logbook }
 import ./setup { Setup }
 import ./streets { Place }
 
@@ -37,4 +39,32 @@ fn under(key_of: fn(Place, Setup) -> Text, place: Place, saved: Map<Text, Try>) 
 pub fn next_order(tries: [Try], now_ms: Int) -> Int {
   latest = tries.map(tried => tried.order).max() else 0
   max(latest.checked_add(1) else latest, now_ms)
+}
+
+pub data Changes { to_remove: List<Text>, to_save: Map<Text, Try> }
+
+// What it takes to leave a street with just the tries that its logbook holds, each under the right
+// key. Two tabs can leave a try saved that has been pushed out. That goes too, or it would come
+// back.
+pub fn trimming(place: Place, saved: Map<Text, Try>, book: Logbook) -> Changes {
+  (entered, forgotten) = (on(place, saved), forgotten_on(place, saved))
+  before = by_key(entered, forgotten)
+  after = by_key(behind(book.entries, entered), behind(book.forgotten, entered + forgotten))
+  Changes {
+    to_remove: before.keys().filter(key => not after.has(key)),
+    to_save: after.filter((key, _) => not before.has(key)),
+  }
+}
+
+// Those of a street's tries that these entries were worked out from.
+pub fn behind(entries: [Entry], tries: [Try]) -> List<Try> {
+  tries.filter(tried => entries.any(entry => entry.setup == tried.setup))
+}
+
+fn by_key(entered: [Try], forgotten: [Try]) -> Map<Text, Try> {
+  var keyed = Map<Text, Try>()
+  for tried in entered { keyed[key_for(tried.place, tried.setup)] = tried }
+  for tried in forgotten { keyed[forgotten_key_for(tried.place, tried.setup)] = tried }
+
+  keyed
 }

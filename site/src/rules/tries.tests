@@ -37,3 +37,39 @@ test "a new try comes after the others, even if one's order is absurd" {
 test "a new try doesn't take the order of one that has been forgotten" {
   expect next_order([], 900) == 900 and next_order([tried(:lather, 2, 7)], 900) == 900
 }
+
+// A logbook of Lather Lane, which lists the walks with some shoves and keeps note of others.
+fn book_with(listed: [Int], noted: [Int]) -> Logbook {
+  var book = Logbook(forgotten: noted.map(entry_with))
+  for shove in listed { book.enter(entry_with(shove), []) }
+
+  book
+}
+
+fn entry_with(shove: Int) -> Entry {
+  Entry(Place.lather.street(), Setup { ..setup.opening, shove })
+}
+
+test "trimming removes the tries that a logbook has lost, and nothing of another street's or damaged" {
+  var all = saved([tried(:lather, 12, 1), tried(:lather, 19, 2), tried(:steam, 19, 3)])
+  all["lather-180-120-20"] = tried(:lather, 21, 4)
+  all["forgotten-lather-180-120-15"] = tried(:lather, 15, 5)
+  changes = trimming(:lather, all, book_with([12], [15]))
+  expect changes.to_remove == ["lather-180-120-19"] and changes.to_save.is_empty()
+}
+
+test "trimming moves a forgotten try that still matters, and removes one that no longer does" {
+  var all = saved([tried(:lather, 18, 7)])
+  all["forgotten-lather-180-120-15"] = tried(:lather, 15, 5)
+  changes = trimming(:lather, all, book_with([], [18]))
+  expect changes.to_remove == ["lather-180-120-18", "forgotten-lather-180-120-15"]
+  expect changes.to_save.keys() == ["forgotten-lather-180-120-18"]
+  expect changes.to_save.values() == [tried(:lather, 18, 7)]
+}
+
+test "a try that's forgotten a second time keeps its first note" {
+  var all = saved([tried(:lather, 18, 7)])
+  all["forgotten-lather-180-120-18"] = tried(:lather, 18, 5)
+  changes = trimming(:lather, all, book_with([], [18, 18]))
+  expect changes.to_remove == ["lather-180-120-18"] and changes.to_save.is_empty()
+}
