@@ -139,7 +139,7 @@ fn finish(finished: Walk) {
     @news.has_won_stamp = @saved_album.change(it => it.award(where_walked, finished))
   }
 
-  logbooks.enter(where_walked, finished.setup())
+  logbooks.enter_played(where_walked, finished.setup())
 }
 
 // A logbook may take a moment to enter a walk, and by then the player may have turned to another.

@@ -1,6 +1,7 @@
-// The streets' logbooks, which are worked out from the tries that the browser has saved.
+// The streets' logbooks. Each is built from the saved tries, and any change to it is saved at once.
 import ./entry_cache { catch_up, entries_for }
 import ./game
+import ./rules/album { Stamp }
 import ./rules/logbook { Logbook }
 import ./rules/setup { Setup }
 import ./rules/streets { Place }
@@ -22,24 +23,37 @@ fn book_of(place: Place) -> Logbook {
   built
 }
 
-task enter_stamps {
-  for stamp in game.album.stamps { enter(stamp.place, stamp.setup, was_just_played: false) }
-}
-
-pub action enter(place: Place, setup: Setup, was_just_played: Bool = true) {
+// The player has played this walk to its ending, so it's entered even if it was forgotten.
+pub action enter_played(place: Place, setup: Setup) {
   queue if running
 
-  await until not saved_tries.is_loading
-
-  // This spares the page from working out every street that has a stamp, each time that it opens.
-  is_saved = saved_tries.entered(place).any(tried => tried.setup == setup)
-  if is_saved and game.album.setups_on(place).has(setup) { return }
-  if not was_just_played and saved_tries.may_be_forgotten(place, setup) { return }
-
+  // The stamps' walks are older, so they go in first.
+  await until not enter_stamps.running
   await catch_up(place)
+  enter(place, setup)
+}
 
-  // Another tab may have forgotten it meanwhile.
-  if not was_just_played and saved_tries.may_be_forgotten(place, setup) { return }
+// As the page opens, each stamp's walk that's missing is entered, in the order won.
+task enter_stamps {
+  stamps = game.album.stamps
+  await until not saved_tries.is_loading
+  for stamp in stamps {
+    // Asking first spares the page from working out every street that has a stamp.
+    if not is_missing(stamp) { continue }
+    await catch_up(stamp.place)
+
+    // Another tab may have forgotten it meanwhile.
+    if is_missing(stamp) { enter(stamp.place, stamp.setup) }
+  }
+}
+
+fn is_missing(stamp: Stamp) -> Bool {
+  not saved_tries.entered(stamp.place).any(tried => tried.setup == stamp.setup)
+    and not saved_tries.may_be_forgotten(stamp.place, stamp.setup)
+}
+
+// The street has to have been caught up with, or trimming would lose the tries that have no entry.
+fn enter(place: Place, setup: Setup) {
   var changed = book_of(place)
   if changed.find(setup) is not none { return }
   entry = entry_cache.work_out(place, setup)
