@@ -4,39 +4,41 @@
 // A browser has chosen whether to scroll before a finger has gone this many pixels.
 const sure_distance = 16.0
 
-type Intent = turning | unsure(x: F64, y: F64) | scrolling
+type State =
+  // No finger is down, so whatever is asked for comes from the mouse or the keys.
+  | away
+  // It landed here, and may yet drag or scroll.
+  | unsure(x: F64, y: F64)
+  | dragging
+  | scrolling
 
-// With no finger down, whatever the mouse or the keys ask for goes straight through.
-pub type Finger { intent: Intent = :turning, asked: Int? = none }
+pub type Finger { state: State, asked: Int? = none }
 
-pub fn away() -> Finger { Finger {} }
+pub fn away() -> Finger { Finger { state: :away } }
 
-// A finger or a pen can scroll the page, and a mouse can't.
-pub fn pressed(can_scroll: Bool, x: F64, y: F64) -> Finger {
-  Finger { intent: if can_scroll { :unsure(x, y) } else { :turning } }
-}
+pub fn landed(x: F64, y: F64) -> Finger { Finger { state: :unsure(x, y) } }
 
-pub fn scrolling() -> Finger { Finger { intent: :scrolling } }
+pub fn scrolling() -> Finger { Finger { state: :scrolling } }
 
-// A touch that comes with no press is a second finger, joining a scroll that's under way.
-pub fn Finger.touch(edit self) {
-  if @intent == :turning { @intent = :scrolling }
-}
+pub fn Finger.is_unsure(self) -> Bool { @state is :unsure(_, _) }
 
 pub fn Finger.move_to(edit self, x: F64, y: F64) {
-  :unsure(from_x, from_y) = @intent else return
+  :unsure(from_x, from_y) = @state else return
   (across, down) = ((x - from_x).abs(), (y - from_y).abs())
-  if across >= sure_distance and across > down { @intent = :turning }
+  if across >= sure_distance and across > down { @state = :dragging }
 }
 
 pub fn Finger.lift(edit self) {
-  if @intent == :scrolling { @asked = none }
-  @intent = :turning
+  if @state == :scrolling { @asked = none }
+  @state = :away
 }
 
 pub fn Finger.ask(edit self, setting: Int) { @asked = setting }
 
 // The setting that was last asked for, once it's sure to have been meant.
 pub fn Finger.take_setting(edit self) -> Int? {
-  if @intent == :turning { @asked.take() } else { none }
+  match @state {
+    :away | :dragging => @asked.take()
+    :unsure(_, _) | :scrolling => none
+  }
 }

@@ -55,3 +55,18 @@ test "a finger's nudge of a knob, too short to be told from a scroll, turns the 
   tab.finger_up()
   expect dials(tab)[2] == "1.5 m/s"
 }
+
+test "a finger's nudge of a knob turns nothing if it's interrupted, or if a walk starts first" {
+  tab = open_on_phone()
+  is_interrupted = each(true, false)
+  tab.finger_down(css("canvas"), 274.0, 127.0)
+  tab.finger_move(css("canvas"), 284.0, 127.0)
+  if is_interrupted {
+    tab.cancel_touch()
+  } else {
+    tab.press_in("Let go", "enter")
+    tab.finger_up()
+  }
+
+  expect dials(tab)[2] == "1.2 m/s" and tab.is_disabled("Carry it back") == is_interrupted
+}

@@ -1,43 +1,42 @@
-// The canvas, which is painted afresh in every frame.
+// The canvas, and the dragging of the knobs in it.
 import browser
 import ../game
-import ../rules/finger as fingers
 import ../rules/vector { Vector }
-import ./camera { Camera }
+import ../swipes
 import ./handles { Handle }
-import ./ink { Pen }
-import ./light
-import ./picture
+import ./painter
 
 pub view Stage() {
   var hovered: Handle? = none
   var held: Handle? = none
-  var finger = fingers.away()
+  live swipe = swipes.filter(on.turn: turn(value))
 
   fn grab(event: PointerEvent) {
     @held = handle_under(event)
-    @finger = fingers.pressed(event.touch or event.pen, event.client_x, event.client_y)
+    @swipe.press(event)
   }
 
   fn drag(event: PointerEvent) {
     @hovered = handle_under(event)
-    handle = @held else return
-    @finger.move_to(event.client_x, event.client_y)
-    @finger.ask(handle.setting_at(point_of(event)))
-    turn()
-  }
 
-  fn turn() {
     // A walk that starts in the middle of a drag ends the drag.
     if game.walk is not none { @held = none }
-    if @held is some(held) and @finger.take_setting() is some(tenths) {
-      game.turn(held.dial, tenths)
-    }
+    handle = @held else return
+    @swipe.ask(handle.setting_at(point_of(event)))
+    @swipe.move(event)
+  }
+
+  fn turn(tenths: Int) {
+    if game.walk is none and @held is some(held) { game.turn(held.dial, tenths) }
   }
 
   fn release() {
-    @finger.lift()
-    turn()
+    @swipe.lift()
+    @held = none
+  }
+
+  fn cancel() {
+    @swipe.cancel()
     @held = none
   }
 
@@ -45,59 +44,18 @@ pub view Stage() {
     role="img"
     aria-label="A bathtub on bedspring legs, on {game.place.title}"
     class.grabbable={game.walk is none and (@hovered is not none or @held is not none)}
-    on.mount={await animate(element)}
+    on.mount={await painter.animate(element)}
     on.pointerdown={if event.button == 0 { grab(event) }}
     on.pointermove={drag(event)}
     on.pointerup={release()}
-    on.pointercancel={@held = none}
+    on.pointercancel={cancel()}
   ></canvas>
 }
 
-fn camera_for(width: F64, height: F64) -> Camera {
-  Camera(game.street, game.tub.body.hip.x, width, height)
-}
-
 fn point_of(event: PointerEvent) -> Vector {
-  camera_for(event.width, event.height).to_meters(Vector { x: event.x, y: event.y })
+  painter.camera_for(event.width, event.height).to_meters(Vector { x: event.x, y: event.y })
 }
 
 fn handle_under(event: PointerEvent) -> Handle? {
   if game.walk is none { handles.near(point_of(event), game.setup) } else { none }
-}
-
-fn animate(canvas: HTMLCanvasElement) {
-  pen = canvas.get_context("2d") else return
-  loop {
-    now = await Window.next_frame()
-    (width, height) = (F64(canvas.client_width), F64(canvas.client_height))
-    if width == 0.0 or height == 0.0 { continue }
-    camera = camera_for(width, height)
-    aim(canvas, pen, camera)
-    is_calm = Window.matches_media("(prefers-reduced-motion: reduce)")
-    draw(pen, camera, if is_calm { 0.0 } else { now / 1000.0 })
-  }
-}
-
-// Gives the canvas as many pixels as the screen has for it, and sets the pen to draw in meters.
-fn aim(canvas: HTMLCanvasElement, pen: Pen, camera: Camera) {
-  ratio = min(window.device_pixel_ratio, 2.0)
-  width = (camera.width * ratio).round().to_int_clamped(1, 8000)
-  height = (camera.height * ratio).round().to_int_clamped(1, 8000)
-  if canvas.width != width { canvas.width = width }
-  if canvas.height != height { canvas.height = height }
-
-  origin = camera.to_pixels(Vector {}) * ratio
-  scale = camera.scale() * ratio
-  pen.set_transform(scale, 0, 0, -scale, origin.x, origin.y)
-  pen.line_cap = :round
-  pen.line_join = :round
-}
-
-fn draw(pen: Pen, camera: Camera, clock: F64) {
-  scene = picture.Scene { camera, street: game.street, light: light.of(game.place), clock }
-  if game.walk is some(walk) {
-    picture.draw_walking(pen, scene, walk, game.time)
-  } else {
-    picture.draw_waiting(pen, scene, game.setup)
-  }
 }
