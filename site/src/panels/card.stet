@@ -2,7 +2,7 @@
 import icons { Icon }
 import ../game
 import ../rules/album
-import ../rules/entry { in_seconds }
+import ../rules/units { in_seconds }
 import ../rules/verdict
 import ../rules/walk { Walk }
 import ./stamps

@@ -2,9 +2,10 @@
 import fields
 import extra/data_table
 import ../game
-import ../rules/entry { Entry, in_meters, in_seconds }
+import ../rules/entry { Entry }
 import ../rules/gait { Gait }
 import ../rules/setup { Setup }
+import ../rules/units { in_meters, in_seconds }
 
 data Row { setup: Setup, ended: Text, steps: Int, gait: Gait?, distance: Text, time: Text }
 Row is fields.Fields

@@ -1,7 +1,7 @@
 // The running count of steps, the gait and the distance.
 import ../game
 import ../rules/contacts
-import ../rules/entry { in_meters }
+import ../rules/units { in_meters }
 
 live decimeters = game.walk?.scored_decimeters(game.street, game.time) else 0
 live gait = if game.walk is some(walk) { walk.scored_gait(game.time) } else { none }

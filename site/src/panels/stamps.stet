@@ -3,8 +3,8 @@ import icons { Icon }
 import ../game
 import ../logbooks
 import ../rules/album
-import ../rules/entry { in_seconds }
 import ../rules/gait { Gait }
+import ../rules/units { in_seconds }
 
 pub table hint(gait: Gait) -> Str {
   :limp               => "Try long strides."

@@ -3,6 +3,7 @@ import ./contacts { Time, count_steps }
 import ./gait { Gait }
 import ./setup { Setup }
 import ./street { Street }
+import ./units { in_meters, in_seconds }
 import ./walk { Ending, Walk }
 
 pub type Outcome = sea(time: Time) | drain | curb | nose | backward | sitting
@@ -80,7 +81,3 @@ pub fn Entry.in_full(self) -> Text {
   line = "{@setup.figures()}: {@outcome.word()}, {steps}, {gait}, {in_meters(@decimeters)}"
   if @time() is some(time) { "{line}, {in_seconds(time)}" } else { line }
 }
-
-pub fn in_seconds(time: Time) -> Text { "{time / 1000}.{(time % 1000).zero_pad(3)} s" }
-
-pub fn in_meters(decimeters: Int) -> Text { "{decimeters / 10}.{decimeters % 10} m" }

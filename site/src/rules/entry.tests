@@ -51,9 +51,3 @@ test "a summary says how it ended, with the time or the distance" {
     "Ended up sitting after 6.6 m.",
   ]
 }
-
-test in_seconds {
-  2      => "0.002 s"
-  7080   => "7.080 s"
-  12_000 => "12.000 s"
-}

@@ -1,6 +1,7 @@
 // The three things that the player chooses. Each is kept as a whole number of tenths, so that a
 // saved or shared setup is exactly the one that was tried.
 import json { Json }
+import ./units { from_tenths }
 
 pub type Angle = Int where 100 <= it <= 270 and it % 5 == 0
 pub type Stiffness = Int where 60 <= it <= 220 and it % 5 == 0
@@ -32,7 +33,7 @@ pub fn Setup.tenths(self, dial: Dial) -> Int {
   }
 }
 
-fn Setup.figure(self, dial: Dial) -> Text { "{@tenths(dial) / 10}.{@tenths(dial) % 10}" }
+fn Setup.figure(self, dial: Dial) -> Text { from_tenths(@tenths(dial)) }
 
 pub fn Setup.reading(self, dial: Dial) -> Text { "{@figure(dial)}{dial.unit}" }
 
