@@ -5,6 +5,7 @@ import ../rules/album
 import ../rules/units { in_seconds }
 import ../rules/verdict
 import ../rules/walk { Walk }
+import ./colors { gait_class }
 import ./stamps
 
 // The crash gets this long to itself.
@@ -20,7 +21,7 @@ view Report(walk: Walk) {
   live said = verdict.of(game.street, walk)
 
   // Stet's look has styles of its own for the class "card".
-  <div class="walk-card gait-{walk.gait()?.name else "none"}">
+  <div class="walk-card {gait_class(walk.gait())}">
     <h2>{@said.headline}</h2>
     <p>{@said.account}</p>
     if @said.caveat is some(caveat) { <p>{caveat}</p> }

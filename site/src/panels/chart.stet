@@ -5,6 +5,7 @@ import ../rules/entry { Entry }
 import ../rules/gait { Gait }
 import ../rules/listing { spot }
 import ../rules/setup { Dial }
+import ./colors { gait_class }
 
 // Each notch of a dial has a strip of the chart to itself, so marks never overlap. This is the
 // middle of one, as a percentage.
@@ -12,6 +13,8 @@ fn along(dial: Dial, tenths: Int) -> F64 {
   notches = (dial.most - dial.least) / dial.notch + 1
   (100.0 * (F64((tenths - dial.least) / dial.notch) + 0.5) / F64(notches)).round_to(3)
 }
+
+fn id_of(mark: Entry) -> HtmlName { "mark-{mark.setup.angle}-{mark.setup.stiffness}" }
 
 pub view Chart(listed: List<Entry>) {
   live marks = listing.marked(listed).sorted_by(spot)
@@ -24,7 +27,7 @@ pub view Chart(listed: List<Entry>) {
     move = list_keys.move_for(key.key, :row) else return
     to = list_keys.item_after(move, @stop, @marks.size, :stop, _ => true) else return
     key.prevent_default()
-    Window.focus("mark-{@marks[to].setup.angle}-{@marks[to].setup.stiffness}")
+    Window.focus(id_of(@marks[to]))
   }
 
   <div class="scatter">
@@ -58,7 +61,7 @@ pub view Chart(listed: List<Entry>) {
     </div>
     <span class="beneath">"Leg angle"</span>
     <ul class="key">
-      for gait in Gait.all { <li class="gait-{gait.name}">{gait.name}</li> }
+      for gait in Gait.all { <li class={gait_class(gait)}>{gait.name}</li> }
       <li>"no gait"</li>
     </ul>
     <ul class="key shapes">
@@ -71,8 +74,8 @@ pub view Chart(listed: List<Entry>) {
 
 view Mark(mark: Entry, is_stop: Bool, ...button) {
   <button
-    id="mark-{mark.setup.angle}-{mark.setup.stiffness}"
-    class="plain mark gait-{mark.gait?.name else "none"}"
+    id={id_of(mark)}
+    class="plain mark {gait_class(mark.gait)}"
     class.arrival={mark.time() is not none}
     aria-label={mark.in_full()}
     data-tip={mark.in_full()}

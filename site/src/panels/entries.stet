@@ -6,6 +6,7 @@ import ../rules/entry { Entry }
 import ../rules/gait { Gait }
 import ../rules/setup { Setup }
 import ../rules/units { in_meters, in_seconds }
+import ./colors { gait_class }
 
 data Row { setup: Setup, ended: Text, steps: Int, gait: Gait?, distance: Text, time: Text }
 Row is fields.Fields
@@ -47,9 +48,7 @@ pub view Entries(listed: List<Entry>?, empty: Str) {
         >
           {row.setup.figures()}
         </button>
-        "gait" => <span class="named gait-{row.gait?.name else "none"}">
-          {row.gait?.title else "—"}
-        </span>
+        "gait" => <span class="named {gait_class(row.gait)}">{row.gait?.title else "—"}</span>
         else => "{@table.cell_text(row, field)}"
       }
     }

@@ -2,6 +2,7 @@
 import ../game
 import ../rules/street { Stretch }
 import ../rules/trail { Print, Trail }
+import ./colors { gait_class }
 
 // The map runs this many meters beyond each end of the street.
 const margin = 0.6
@@ -31,7 +32,7 @@ pub view Footprints(children: view()) {
     <div class="spells">
       for i, spell in game.trail.spells key i {
         <span
-          class="spell gait-{spell.gait.name}"
+          class="spell {gait_class(spell.gait)}"
           tabindex="0"
           data-tip={spell.gait.title}
           style.left="{across(spell.from)}%"

@@ -3,6 +3,7 @@ import widgets/dialog
 import widgets/shortcuts
 import ../commands
 import ../rules/gait { Gait }
+import ./colors { gait_class }
 
 pub view Help(on.close) {
   <dialog.Dialog aria-label="How it walks" class="help" on.close={on.close()}>
@@ -21,7 +22,7 @@ pub view Help(on.close) {
     </p>
     <ul>
       for gait in Gait.all {
-        <li><strong class="gait-{gait.name}">"{gait.title}. "</strong>{gait.meaning}</li>
+        <li><strong class={gait_class(gait)}>"{gait.title}. "</strong>{gait.meaning}</li>
       }
     </ul>
     <p>

@@ -2,6 +2,7 @@
 import ../game
 import ../rules/contacts { Foot, follows_flight }
 import ../rules/gait
+import ./colors { gait_class }
 
 const span_ms = 4000
 
@@ -36,7 +37,7 @@ pub view Rhythm() {
     </div>
     <p>
       if @recent_gait is some(named) {
-        <strong class="gait-{named.name}">"{named.title}. "</strong>
+        <strong class={gait_class(named)}>"{named.title}. "</strong>
         {named.meaning}
       } else {
         "It takes five landings to name a gait."

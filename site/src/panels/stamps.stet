@@ -5,6 +5,7 @@ import ../logbooks
 import ../rules/album
 import ../rules/gait { Gait }
 import ../rules/units { in_seconds }
+import ./colors { gait_class }
 
 pub table hint(gait: Gait) -> Str {
   :limp               => "Try long strides."
@@ -17,7 +18,7 @@ pub view Stamps() {
     <p><strong>{game.place.blurb}</strong>" Reach the sea in each gait:"</p>
     <ul>
       for gait in album.prized {
-        <li class="gait-{gait.name}">
+        <li class={gait_class(gait)}>
           if game.album.find(game.place, gait) is some(stamp) {
             <button
               class="plain stamp won"

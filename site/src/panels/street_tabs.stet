@@ -3,6 +3,7 @@ import widgets/tabs
 import ../game
 import ../rules/album
 import ../rules/streets { Place }
+import ./colors { gait_class }
 
 pub view StreetTabs() {
   // On a phone the row scrolls, and a link or a button may choose a street that's out of sight.
@@ -26,7 +27,7 @@ pub view StreetTabs() {
       <span id="street-{place.name}" class="street-name">{place.title}</span>
       <span class="pips" role="img" aria-label="{won} of 3 stamps">
         for gait in album.prized {
-          <i class="gait-{gait.name}" class.won={game.album.find(place, gait) is not none}></i>
+          <i class={gait_class(gait)} class.won={game.album.find(place, gait) is not none}></i>
         }
       </span>
     }
