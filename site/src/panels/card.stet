@@ -2,6 +2,7 @@
 import icons { Icon }
 import ../game
 import ../rules/album
+import ../rules/gait { prized }
 import ../rules/units { in_seconds }
 import ../rules/verdict
 import ../rules/walk { Walk }
@@ -34,14 +35,14 @@ view Report(walk: Walk) {
 }
 
 view Reward(walk: Walk) {
-  live missing = album.prized.first_where(gait => game.album.find(game.place, gait) is none)
+  live missing = prized.first_where(gait => game.album.find(game.place, gait) is none)
 
   if game.news.has_won_stamp {
     <p class="prize">
       <Icon name={icons.stamp}/>
       "New stamp! That's {game.album.stamps.size} of {album.stamps_in_all}."
     </p>
-  } else if walk.gait() == some(:stagger) {
+  } else if walk.gait() is some(gait) and not gait.is_prized() {
     <p>"No gait lasted for most of the way, so there's no stamp."</p>
   }
   if game.news.best_beaten_by is some(gain) and walk.gait() is some(gait) {

@@ -2,8 +2,7 @@
 import icons { Icon }
 import ../game
 import ../logbooks
-import ../rules/album
-import ../rules/gait { Gait }
+import ../rules/gait { Gait, prized }
 import ../rules/units { in_seconds }
 import ./colors { gait_class }
 
@@ -17,7 +16,7 @@ pub view Stamps() {
   <div class="goal">
     <p><strong>{game.place.blurb}</strong>" Reach the sea in each gait:"</p>
     <ul>
-      for gait in album.prized {
+      for gait in prized {
         <li class={gait_class(gait)}>
           if game.album.find(game.place, gait) is some(stamp) {
             <button

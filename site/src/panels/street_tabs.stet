@@ -1,7 +1,7 @@
 // The choice of street, with a pip under each for every stamp that can be won there.
 import widgets/tabs
 import ../game
-import ../rules/album
+import ../rules/gait { prized }
 import ../rules/streets { Place }
 import ./colors { gait_class }
 
@@ -23,10 +23,10 @@ pub view StreetTabs() {
     on.select={game.go_to(value)}
   >
     view label(place) {
-      won = album.prized.count(gait => game.album.find(place, gait) is not none)
+      won = prized.count(gait => game.album.find(place, gait) is not none)
       <span id="street-{place.name}" class="street-name">{place.title}</span>
-      <span class="pips" role="img" aria-label="{won} of 3 stamps">
-        for gait in album.prized {
+      <span class="pips" role="img" aria-label="{won} of {prized.size} stamps">
+        for gait in prized {
           <i class={gait_class(gait)} class.won={game.album.find(place, gait) is not none}></i>
         }
       </span>

@@ -1,12 +1,11 @@
 // The player's stamps. There's one for reaching the sea down each street in each gait.
 import json { Json }
 import ./contacts { Time }
-import ./gait { Gait }
+import ./gait { Gait, prized }
 import ./setup { Setup }
 import ./streets { Place }
 import ./walk { Walk }
 
-pub const prized: List<Gait> = [:stroll, :limp, :gallop]
 pub const stamps_in_all = Place.all.size * prized.size
 
 // A stamp keeps the setup that won it, so that the walk can be watched again.
@@ -58,7 +57,7 @@ pub fn Album.award(edit self, place: Place, walk: Walk) -> Bool {
 
   if walk.ending != :arrived { return false }
   gait = walk.gait() else return false
-  if gait == :stagger or @find(place, gait) is not none { return false }
+  if not gait.is_prized() or @find(place, gait) is not none { return false }
   @stamps.push(Stamp { place, gait, setup: walk.setup() })
   true
 }
@@ -85,7 +84,7 @@ fn album_of(found: [Stamp]) -> Album {
 
   var album = Album()
   for stamp in found {
-    if stamp.gait != :stagger and album.find(stamp.place, stamp.gait) is none {
+    if stamp.gait.is_prized() and album.find(stamp.place, stamp.gait) is none {
       album.stamps.push(stamp)
     }
   }

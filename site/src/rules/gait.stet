@@ -11,6 +11,12 @@ pub table Gait | title: Str | meaning: Str {
 
 pub Gait is Json
 
+// These win stamps and have best times. Claims say "not a stagger" instead, so that a slip in this
+// list can't change them too.
+pub const prized: List<Gait> = [:stroll, :limp, :gallop]
+
+pub fn Gait.is_prized(self) -> Bool { prized.has(self) }
+
 // A gait is read from four landings in a row, which is two by each foot. The very first landing
 // ends only half a step, so it's left out, and the fifth is the first to have a gait.
 const first_named = 5

@@ -72,7 +72,7 @@ fn record_holder(entries: [Entry], gait: Gait) -> Size? {
     every entry in entries { not contends(entry, gait) }
   }
 
-  if gait == :stagger { return none }
+  if not gait.is_prized() { return none }
   var holder: Size? = none, best: Time = 0
   for at, entry in entries {
     invariant if holder is some(held) {
