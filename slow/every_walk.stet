@@ -4,7 +4,8 @@ import parallel
 import ../site/src/rules/motion { tick_ms }
 import ../site/src/rules/setup { Dial, Setup }
 import ../site/src/rules/streets { Place }
-import ../site/src/rules/walk { Walk, dry_grip, wet_grip }
+import ../site/src/rules/tumble { dry_grip, wet_grip }
+import ../site/src/rules/walk { Walk }
 
 fn fault(place: Place, setup: Setup) -> Text? {
   street = place.street()

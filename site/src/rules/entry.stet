@@ -1,10 +1,11 @@
 // What the logbook says about one setting of the dials.
 import ./contacts { Time, count_steps }
+import ./ending { Ending }
 import ./gait { Gait }
 import ./setup { Setup }
 import ./street { Street }
 import ./units { in_meters, in_seconds }
-import ./walk { Ending, Walk }
+import ./walk { Walk }
 
 pub type Outcome = sea(time: Time) | drain | curb | nose | backward | sitting
 

@@ -1,77 +1,15 @@
 // One whole walk. Nobody can touch the tub once it's let go, so the walk is worked out at once, and
 // the page plays it back.
 import ./contacts { Contact, Foot, Time, is_in_order, is_step }
+import ./ending as endings { Ending, collapse }
 import ./energy { Body, Tub, allowance, is_just_shoved, unearned }
+import ./film as films { Film, longest_walk_ms }
 import ./gait { Gait, gait_at }
 import ./motion { tick_ms }
 import ./setup { Setup }
-import ./street { Hazard, Street }
-import ./vector { Vector }
-import ./watcher {
-  a_tick_later, goes_on, has_collapsed, is_down, is_left_alone, is_rightly_ended, written_down,
-}
-
-// With its hip this close to the street, the tub has fallen over.
-const lowest_hip = 0.5
-
-// It sits down once it has gone this long without a landing, and has come to rest.
-const longest_pause_ms = 3000
-
-// A tub that teeters is still for a moment too, so to be at rest it has to stay slow for a while.
-const resting_speed = 0.01
-const resting_ticks = 1000 / tick_ms
-
-const longest_walk_ms = 60_000
-const tumble_ms = 3000
-
-// Enamel grips the pavement, but not the wet quay.
-pub const dry_grip = 0.6
-pub const wet_grip = 0.03
-
-pub type Ending =
-  | arrived
-  | caught(hazard: Hazard, foot: Foot, x: F64)
-  | fell_forward
-  | fell_backward
-  | stood_still
-
-// The longest walk and its tumble, with a frame for the start and one for the tick that ends it.
-const most_frames = (longest_walk_ms + tumble_ms) / tick_ms + 2
-
-// The tub at every tick.
-type Film { setup: Setup, frames: List<Tub> }
-  claim 0 < @frames.size <= most_frames
-  claim every frame in @frames { frame.setup == @setup }
-  claim is_just_shoved(@frames[0].body, @setup)
-
-  // It never has more energy than it had a tick before, counting its height.
-  claim every i in 1..@frames.size {
-    @frames[i].body.surplus(@setup) <= @frames[i - 1].body.surplus(@setup)
-  }
-
-fn Film.latest(self) -> read Tub { @frames[@frames.size - 1] }
-
-fn Film.duration(self) -> Time {
-  claim result == 2 * (@frames.size - 1)
-
-  (@frames.size - 1) * tick_ms
-}
-
-fn Film.is_at_rest(self) -> Bool {
-  first = @frames.size - 1 - resting_ticks
-  first >= 0 and @frames[first..].all(tub => tub.body.velocity.length() < resting_speed)
-}
-
-// Adds a tick. If the tub can't pay for the move, it stops dead instead and this returns false.
-fn Film.add(edit self, next: Body) -> Bool {
-  proved require @frames.size < most_frames
-
-  var tub = @latest()
-  is_paid_for = tub.move_to(next)
-  if not is_paid_for { _ = tub.move_to(Body { ..tub.body, velocity: Vector {} }) }
-  @frames.push(tub)
-  is_paid_for
-}
+import ./street { Street }
+import ./tumble { tumble }
+import ./watcher { a_tick_later, goes_on, is_down, is_left_alone, is_rightly_ended, written_down }
 
 pub type Walk {
   film: Film,
@@ -91,6 +29,7 @@ pub fn Walk.new(street: Street, setup: Setup) -> Walk {
   claim never panics
 
   // The record has every landing and lift that the legs made until the ending, and nothing else.
+  // This file's claims spell out a tick's 2 ms, so that a slip in `tick_ms` can't change them too.
   claim result.ended <= result.duration()
     and identical(result.contacts, written_down(result.film.frames[..result.ended / 2 + 1], street))
 
@@ -111,7 +50,7 @@ pub fn Walk.new(street: Street, setup: Setup) -> Walk {
     unearned(result.tub_at(time + 1).body, setup) <= unearned(result.tub_at(time).body, setup)
   }
 
-  var film = Film { setup, frames: [Tub(setup)] }
+  var film = Film(Tub(setup))
   var record: List<Contact> = [Contact { foot: :left, x: 0.0, landed: 0 }]
   ending = walk_to_ending(edit film, edit record, street)
   ended = film.duration()
@@ -165,23 +104,6 @@ fn walk_to_ending(edit film: Film, edit record: List<Contact>, street: Street) -
   }
 }
 
-// Returns the time of the crash.
-fn tumble(edit film: Film, street: Street, has_arrived: Bool) -> Time {
-  proved require film.duration() <= longest_walk_ms + tick_ms
-  claim film.frames.size >= old film.frames.size
-    and identical(film.frames[..old film.frames.size], old film.frames[..])
-
-  var crashed: Time? = none
-  for _ in 0..tumble_ms / tick_ms {
-    body = motion.tumbled(film.latest().body, street, if has_arrived { wet_grip } else { dry_grip })
-    _ = film.add(body)
-    floor = if has_arrived { street.sea_level() } else { motion.resting_height(street, body.hip.x) }
-    if crashed is none and body.hip.y <= floor { crashed = film.duration() }
-  }
-
-  crashed else film.duration()
-}
-
 fn walk_a_tick(edit film: Film, edit record: List<Contact>, street: Street) -> Ending? {
   proved require film.duration() <= longest_walk_ms
   proved require is_current(record, film.latest().body, film.duration())
@@ -210,20 +132,6 @@ fn walk_a_tick(edit film: Film, edit record: List<Contact>, street: Street) -> E
 
   if body.hip.x >= street.length { return :arrived }
   collapse(film, street, last_landed)
-}
-
-// How the walk ends, if the tub has fallen over or come to a stop.
-fn collapse(film: Film, street: Street, last_landed: Time) -> Ending? {
-  claim if result is some(ending) { has_collapsed(film.frames, ending, street) }
-  claim result is not none or film.duration() <= longest_walk_ms
-
-  (body, time) = (film.latest().body, film.duration())
-  if body.hip.y - street.height_at(body.hip.x) < lowest_hip {
-    return if body.velocity.x > 0.0 { :fell_forward } else { :fell_backward }
-  }
-
-  has_settled = time - last_landed > longest_pause_ms and film.is_at_rest()
-  if has_settled or time > longest_walk_ms { :stood_still } else { none }
 }
 
 // Records the boots that landed or lifted in this tick, and returns an ending if one was caught.

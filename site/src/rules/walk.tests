@@ -1,6 +1,8 @@
 import ./setup { Notches }
 import ./street { Stretch }
 import ./streets { Place }
+import ./tumble { dry_grip, wet_grip }
+import ./vector { Vector }
 
 const plain = Street { slope: 0.2, length: 16.0 }
 const strolling = Setup { angle: 180, stiffness: 120, shove: 12 }
@@ -281,7 +283,7 @@ fn expect_legs_alike(street: Street, setup: Setup) {
   walk = Walk(street, setup)
   var start = Tub(setup)
   expect start.move_to(swapped(start.body))
-  var film = Film { setup, frames: [start] }
+  var film = Film(start)
   var record: List<Contact> = [Contact { foot: :right, x: 0.0, landed: 0 }]
   ending = walk_to_ending(edit film, edit record, street)
 

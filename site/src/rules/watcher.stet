@@ -1,11 +1,11 @@
 // The record as someone would write it who only watched the tub's legs, a tick at a time. None of
 // this is built: a walk is proved to keep the same record, and to end when the watcher says.
 import ./contacts { Contact, Foot, Time }
+import ./ending { Ending }
 import ./energy { Body, Tub }
 import ./motion
 import ./setup { Setup }
 import ./street { Street }
-import ./walk { Ending }
 
 // Where this boot stands, if it's on the ground.
 spec fn spot(body: Body, foot: Foot) -> F64? {
