@@ -1,11 +1,17 @@
 // The running count of steps, the gait and the distance.
 import ../game
 import ../rules/contacts
+import ../rules/score { scored_decimeters, scored_gait }
 import ../rules/units { in_meters }
 import ./colors { gait_class }
 
-live decimeters = game.walk?.scored_decimeters(game.street, game.time) else 0
-live gait = if game.walk is some(walk) { walk.scored_gait(game.time) } else { none }
+live decimeters = if game.walk is some(walk) {
+  scored_decimeters(walk, game.street, game.time)
+} else {
+  0
+}
+
+live gait = if game.walk is some(walk) { scored_gait(walk, game.time) } else { none }
 
 pub view Score() {
   <dl class="score">

@@ -2,6 +2,7 @@
 import json { Json }
 import ./contacts { Time }
 import ./gait { Gait, prized }
+import ./score { scored_gait }
 import ./setup { Setup }
 import ./streets { Place }
 import ./walk { Walk }
@@ -52,7 +53,7 @@ pub fn Album.award(edit self, place: Place, walk: Walk) -> Bool {
 
   // At the sea, a new stamp never contradicts the score.
   claim every time: Time {
-    if result and time >= walk.ended { walk.scored_gait(time) == @stamps.last()?.gait }
+    if result and time >= walk.ended { scored_gait(walk, time) == @stamps.last()?.gait }
   }
 
   if walk.ending != :arrived { return false }

@@ -2,6 +2,7 @@
 import ./contacts { Time, count_steps }
 import ./ending { Ending }
 import ./gait { Gait }
+import ./score { scored_decimeters, scored_gait }
 import ./setup { Setup }
 import ./street { Street }
 import ./units { in_meters, in_seconds }
@@ -16,8 +17,8 @@ pub fn Entry.new(street: Street, setup: Setup) -> Entry {
   spec walked = Walk(street, setup)
   claim result.setup == setup
   claim result.steps == count_steps(walked.contacts_by(walked.ended))
-  claim result.gait == walked.scored_gait(walked.ended)
-  claim result.decimeters == walked.scored_decimeters(street, walked.ended)
+  claim result.gait == scored_gait(walked, walked.ended)
+  claim result.decimeters == scored_decimeters(walked, street, walked.ended)
   claim match result.outcome {
     :sea(time) => walked.ending == :arrived and time == walked.ended
     :drain => walked.ending is :caught(:drain, _, _)
@@ -32,8 +33,8 @@ pub fn Entry.new(street: Street, setup: Setup) -> Entry {
     setup,
     outcome: outcome_of(walk.ending, walk.ended),
     steps: count_steps(walk.contacts),
-    gait: walk.scored_gait(walk.ended),
-    decimeters: walk.scored_decimeters(street, walk.ended),
+    gait: scored_gait(walk, walk.ended),
+    decimeters: scored_decimeters(walk, street, walk.ended),
   }
 }
 

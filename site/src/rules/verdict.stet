@@ -3,6 +3,7 @@ import ./contacts { Foot, Time, count_steps }
 import ./energy { Body }
 import ./gait { Gait }
 import ./motion
+import ./score { scored_gait }
 import ./street { Hazard, Street }
 import ./walk { Walk }
 import ./watcher { is_down_ahead }
@@ -13,7 +14,7 @@ pub fn of(street: Street, walk: Walk) -> Verdict {
   // At the sea, the card never contradicts the score.
   claim every time: Time {
     if walk.ending == :arrived and time >= walk.ended {
-      walk.scored_gait(time) is some(gait) and result.headline == announced(gait)
+      scored_gait(walk, time) is some(gait) and result.headline == announced(gait)
     }
   }
 

@@ -6,10 +6,11 @@ import ./energy { Body, Tub, allowance, is_just_shoved, unearned }
 import ./film as films { Film, longest_walk_ms }
 import ./gait { Gait, gait_at }
 import ./motion { tick_ms }
+import ./recorder { is_current, record_boots }
 import ./setup { Setup }
 import ./street { Street }
 import ./tumble { tumble }
-import ./watcher { a_tick_later, goes_on, is_down, is_left_alone, is_rightly_ended, written_down }
+import ./watcher { goes_on, is_left_alone, is_rightly_ended, written_down }
 
 pub type Walk {
   film: Film,
@@ -65,23 +66,6 @@ spec fn is_faithful(record: [Contact], film: Film, street: Street) -> Bool {
     and every contact in record { contact.landed <= film.duration() }
 }
 
-// The record is ready for another tick: each boot that's down has one open contact, its latest.
-spec fn is_current(record: [Contact], body: Body, time: Int) -> Bool {
-  record.size > 0
-    and is_in_order(record)
-    and every contact in record { contact.landed <= time and not contact.is_beside_caught }
-    and every foot: Foot {
-      if is_down(body, foot) {
-        any contact in record { contact.foot == foot }
-      }
-    }
-    and every at, contact in record {
-      (contact.lifted is none)
-        == (is_down(body, contact.foot)
-          and every later in at + 1..record.size { record[later].foot != contact.foot })
-    }
-}
-
 fn walk_to_ending(edit film: Film, edit record: List<Contact>, street: Street) -> Ending {
   proved require film.duration() <= longest_walk_ms
   proved require is_current(record, film.latest().body, film.duration())
@@ -134,51 +118,6 @@ fn walk_a_tick(edit film: Film, edit record: List<Contact>, street: Street) -> E
   collapse(film, street, last_landed)
 }
 
-// Records the boots that landed or lifted in this tick, and returns an ending if one was caught.
-fn record_boots(
-  edit record: List<Contact>,
-  before: Body,
-  body: Body,
-  street: Street,
-  time: Time,
-) -> Ending? {
-  proved require is_current(record, before, time - 1)
-  claim identical(record, a_tick_later(old record, before, body, street, time))
-  claim if result is none { is_current(record, body, time) }
-  claim is_in_order(record) and every contact in record { contact.landed <= time }
-  claim never panics
-
-  // A caught boot ends the walk only once both have been looked at, so that the legs are alike.
-  var caught: Ending? = none
-  for foot in Foot.all {
-    match (before.leg(foot), body.leg(foot)) {
-      (:planted(_, _), :planted(_, _)) => continue
-      (:planted(_, _), _) => lift(edit record, foot, time)
-      (_, :planted(boot, _)) => {
-        if street.hazard_at(boot.x) is some(hazard) {
-          if caught is none { caught = :caught(hazard, foot, boot.x) }
-        } else {
-          record.push(Contact { foot, x: boot.x, landed: time })
-        }
-      }
-      else => continue
-    }
-  }
-
-  if caught is not none {
-    edit latest = record[record.size - 1]
-    latest.is_beside_caught = latest.landed == time
-  }
-
-  caught
-}
-
-fn lift(edit record: List<Contact>, foot: Foot, time: Time) {
-  at = record.find_last_where(contact => contact.foot == foot)
-    else panic("it lifted without landing")
-  record[at].lifted = time
-}
-
 pub fn Walk.setup(self) -> Setup { @film.setup }
 
 // The time until the tub has finished tumbling.
@@ -217,26 +156,4 @@ pub fn Walk.gait(self) -> Gait? {
   }
 
   gait.prevailing(gait.gaits(@contacts))
-}
-
-// The gait that the score gives at this time. At the sea it's the whole walk's, and otherwise it's
-// that of the last four landings.
-pub fn Walk.scored_gait(self, time: Int) -> Gait? {
-  spec so_far = @contacts_by(time)
-  claim if @ending == :arrived and time >= @ended {
-    result == some(@gait() else :stagger)
-  } else if so_far.is_empty() {
-    result is none
-  } else {
-    result == gait_at(so_far, so_far.size - 1)
-  }
-
-  if @ending == :arrived and time >= @ended { return @gait() else :stagger }
-  gait.gaits(@contacts_by(time)).last()
-}
-
-// The distance that the score gives at this time. A skid after a fall doesn't count.
-pub fn Walk.scored_decimeters(self, street: Street, time: Int) -> Int {
-  meters = @tub_at(min(time, @ended)).body.hip.x.clamp(0.0, street.length)
-  (meters * 10.0).round().to_int() else panic("the tub isn't anywhere")
 }

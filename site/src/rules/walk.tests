@@ -21,12 +21,6 @@ test "the dials alone make a stroll, a limp or a gallop" {
   }
 }
 
-test "the score turns to the whole walk's gait at the very moment of arrival" {
-  walk = Walk(Street { ..plain, length: 12.0 }, Setup { angle: 185, stiffness: 130, shove: 30 })
-  expect walk.scored_gait(walk.ended - 1) == some(:stroll)
-  expect walk.scored_gait(walk.ended) == some(:gallop)
-}
-
 test "short steps on soft springs fall forward, and long steps fall backward" {
   expect on_plain(100, 60, 12).ending == :fell_forward
   expect on_plain(270, 200, 4).ending == :fell_backward
