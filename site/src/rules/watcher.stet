@@ -59,6 +59,7 @@ pub spec fn a_tick_later(
 
 // The frames are 2 ms apart, and the tub starts on its left boot.
 pub spec fn written_down(frames: [Tub], street: Street) -> List<Contact> {
+  // That's the start and an hour of ticks. A Time goes no higher, and a walk is far shorter.
   require frames.size <= 1_800_001
 
   last = frames.size - 1
@@ -89,6 +90,9 @@ pub spec fn is_rightly_ended(frames: [Tub], ending: Ending, street: Street) -> B
       identical(touchdown(before, after, foot), some(x)) and street.hazard_at(x) == some(hazard)
     :arrived => after.hip.x >= street.length
       and every foot: Foot { not is_caught(before, after, foot, street) }
+
+    // On a street of no length the tub starts over the line. If the energy check refuses its first
+    // tick, it sits down there without having arrived.
     else => (is_uneventful(before, after, street) or street.length <= 0.0)
       and has_collapsed(frames, ending, street)
   }
