@@ -42,14 +42,14 @@ pub fn Album.award(edit self, place: Place, walk: Walk) -> Bool {
       and walk.gait() is some(gait)
       and gait != :stagger
       and not (any stamp in old @stamps { stamp.place == place and stamp.gait == gait }))
+
+  // Either way, the old stamps all stay.
   claim if result {
     walk.gait() is some(gait)
       and @stamps == old @stamps + [Stamp { place, gait, setup: walk.setup() }]
   } else {
     identical(self, old self)
   }
-
-  claim every stamp in old @stamps { @stamps.has(stamp) }
 
   // At the sea, a new stamp never contradicts the score.
   claim every time: Time {

@@ -4,7 +4,7 @@ import ./contacts { Foot }
 import ./energy { Body, gravity, mass }
 import ./leg { Leg }
 import ./setup { Setup }
-import ./street { Street, Stretch }
+import ./street { Street }
 import ./vector { Vector }
 
 pub const tick_ms = 2
@@ -78,12 +78,8 @@ spec fn mirrored(body: Body) -> Body {
   }
 }
 
-// There's no steering round a drain: wherever the drains are, the tub and its legs move the same.
-pub proof fn cannot_see_drains(body: Body, setup: Setup, street: Street, drains: List<Stretch>) {
-  claim identical(walked(body, setup, Street { ..street, drains }), walked(body, setup, street))
-}
-
-// Nor round a curb. All that a tick can learn of the street is its height under the two boots.
+// There's no steering round a curb or a drain. All that a tick can learn of the street is its
+// height under the two boots, and the claim on `height_at` says that a drain doesn't change that.
 pub proof fn feels_only_the_ground(body: Body, setup: Setup, street: Street, other: Street) {
   spec next = walked(body, setup, street)
   spec is_same_underfoot = every foot: Foot {
