@@ -9,13 +9,14 @@ import ./rules/tries { Try }
 import ./saved_tries
 
 // The chosen street's. It's none for a moment, when that's first shown.
-pub live book: Logbook? = if entry_cache.opened.has(game.place) {
-  book_of(game.place)
-} else {
-  none
+pub live book: Logbook? = if entry_cache.opened.has(game.place) { build(game.place) } else { none }
+
+// The chosen street's has been built already.
+fn book_of(place: Place) -> Logbook {
+  if place == game.place and @book is some(chosen) { chosen } else { build(place) }
 }
 
-fn book_of(place: Place) -> Logbook {
+fn build(place: Place) -> Logbook {
   stamped = game.album.setups_on(place)
   var built = Logbook(forgotten: entries_for(saved_tries.forgotten(place)))
   for entry in entries_for(saved_tries.entered(place)) { built.enter(entry, stamped) }
